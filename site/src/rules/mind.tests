@@ -1,0 +1,70 @@
+import ./angle { degrees, to_degrees }
+
+const clear_dusk = Senses { sunset: 0, stars: 0, field: 0 }
+const clear_night = Senses { stars: 0, field: 0 }
+
+fn spend_dusk(edit mind: Mind, senses: Senses) {
+  for _ in 0..40 { mind.compare(senses) }
+}
+
+fn error(mind: Mind, senses: Senses) -> Int {
+  opinion = mind.opinion(senses) else panic("some cue can be sensed")
+  to_degrees(opinion.south)
+}
+
+test "compasses are weighed by their trust" {
+  expect error(Mind(500, 900, 300), Senses { stars: 0, field: degrees(40) }) == 10
+  expect error(Mind(500, 300, 900), Senses { stars: 0, field: degrees(40) }) == 30
+  expect error(Mind(600, 300, 300), Senses { sunset: degrees(-60), stars: 0, field: 0 }) == -30
+}
+
+test "a field that's turned at dusk sends the bird the other way that night, until the next dusk" {
+  var mind = Mind(800, 800, 800)
+  spend_dusk(edit mind, Senses { ..clear_dusk, field: degrees(70) })
+  expect -70 <= error(mind, Senses { field: 0 }) <= -68
+  expect -35 < error(mind, clear_night) < -25
+  expect mind.field.trust < mind.stars.trust
+
+  spend_dusk(edit mind, clear_dusk)
+  expect error(mind, Senses { field: 0 }).abs() <= 1
+}
+
+test "a false sunset miscorrects both night compasses, and is doubted for it" {
+  var mind = Mind(800, 800, 800)
+  spend_dusk(edit mind, Senses { ..clear_dusk, sunset: degrees(50) })
+  expect 45 <= error(mind, clear_night) <= 50
+  expect mind.sunset.trust < 700 and mind.stars.trust > 800
+}
+
+test "a dusk with no sunset can't undo an error that both night compasses share" {
+  var mind = Mind(800, 800, 800)
+  spend_dusk(edit mind, Senses { ..clear_dusk, sunset: degrees(50) })
+  before = error(mind, clear_night)
+  spend_dusk(edit mind, clear_night)
+  expect error(mind, clear_night) == before
+}
+
+test "a bird gets used to turned stars, and errs the other way when they're put back" {
+  var mind = Mind(800, 800, 800)
+  turned = Senses { stars: degrees(60), field: 0 }
+  expect error(mind, turned) == 30
+
+  spend_dusk(edit mind, Senses { ..turned, sunset: 0 })
+  expect error(mind, turned).abs() <= 1
+  expect error(mind, clear_night) < -20
+}
+
+test "without a sunset, the more trusted compass teaches the other" {
+  var star_reader = Mind(800, 700, 600), field_reader = Mind(800, 600, 700)
+  spend_dusk(edit star_reader, Senses { stars: 0, field: degrees(60) })
+  spend_dusk(edit field_reader, Senses { stars: 0, field: degrees(60) })
+  expect star_reader.stars.correction == 0 and to_degrees(star_reader.field.correction) <= -58
+  expect field_reader.field.correction == 0 and to_degrees(field_reader.stars.correction) >= 58
+}
+
+test "whatever a bird has been through, a few true dusks set it right" (past: List<Senses>) {
+  var mind = Mind(500, 500, 500)
+  for senses in past { spend_dusk(edit mind, senses) }
+  for _ in 0..12 { spend_dusk(edit mind, clear_dusk) }
+  expect error(mind, clear_night).abs() <= 1
+}
