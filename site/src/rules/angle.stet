@@ -4,11 +4,12 @@
 pub const degree = 10
 pub const half_turn = 180 * degree
 pub const full_turn = 360 * degree
+pub const heaviest = 1_000_000
 
 pub type Angle = Int where -half_turn <= it < half_turn
 
 // How much say one direction has in a blend.
-pub type Weight = Int where 1 <= it <= 1_000_000
+pub type Weight = Int where 1 <= it <= heaviest
 
 pub fn wrap(tenths: Int) -> Angle {
   claim (result - tenths) % full_turn == 0

@@ -19,7 +19,7 @@ pub type Trust = Int where least_trust <= it <= full_trust
 pub data Compass { correction: Angle = 0, trust: Trust }
 
 // A direction, and the trust that's behind it.
-pub data Opinion { south: Angle, weight: Int }
+pub data Opinion { south: Angle, weight: angle.Weight }
 
 pub type Mind { sunset: Compass, stars: Compass, field: Compass }
   // The sunset is the one compass that a bird is born able to read. It can be doubted but never
@@ -69,7 +69,10 @@ fn Mind.vote(self, cue: Cue, senses: Senses) -> Opinion? {
 pub fn merge(first: Opinion?, second: Opinion?) -> Opinion? {
   a = first else return second
   b = second else return first
-  Opinion { south: angle.blend(a.south, a.weight, b.south, b.weight), weight: a.weight + b.weight }
+  Opinion {
+    south: angle.blend(a.south, a.weight, b.south, b.weight),
+    weight: min(a.weight + b.weight, angle.heaviest),
+  }
 }
 
 // ## Learning

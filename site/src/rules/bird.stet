@@ -1,0 +1,112 @@
+// One bird's day: it feeds, compares its compasses at dusk, flies through the night and lands at
+// dawn. `step` is the only way to change a Bird, so its claims cover a bird's whole life.
+import ./angle { Angle }
+import ./body { Body, Place }
+import ./mind { Mind, Opinion }
+import ./senses { Conditions, Cue, Senses, Sky }
+
+pub const miles_per_step = 2
+
+// A night's flight, and a reserve for finding somewhere to land.
+pub const fat_to_depart = 260
+
+// All that the world offers one bird at one moment.
+pub data Surroundings {
+  sky: Sky = Sky {},
+  conditions: Conditions,
+  // The way that the travelers within earshot are flying.
+  calls: Opinion? = none,
+  food: u8 = 0,
+  is_time_to_leave: Bool = false,
+  // The way to a better place to land, or none if this one will do.
+  landfall: Angle? = none,
+}
+
+// `leaning` is the inherited direction that this bird wants to fly in, measured from its south.
+pub type Bird {
+  pub readonly body: Body,
+  pub readonly mind: Mind,
+  pub readonly leaning: Angle,
+  pub readonly heading: Angle = 0,
+  pub readonly senses: Senses = Senses {},
+}
+
+pub fn Bird.new(at: Place, mind: Mind, leaning: Angle) -> Bird {
+  Bird { body: Body(at), mind, leaning }
+}
+
+pub fn Bird.step(edit self, around: Surroundings) {
+  // It learns only on the ground at dusk, so what it has learned outlasts whatever taught it.
+  claim if old @body.is_flying or around.conditions.phase != :dusk { @mind == old @mind }
+  claim every cue: Cue {
+    if not around.conditions.shows(cue) { @mind.compass(cue) == old @mind.compass(cue) }
+  }
+
+  // It gains fat only while it stays still on the ground, and moves only by spending some.
+  claim if @body.fat > old @body.fat { not old @body.is_flying and @body.at == old @body.at }
+  claim {
+    miles = @body.miles_flown - old @body.miles_flown
+    0 <= miles <= miles_per_step
+      and (if miles == 0 { @body.at == old @body.at } else { @body.fat == old @body.fat - miles })
+  }
+
+  @senses = senses.sense(around.sky, around.conditions)
+  if @body.is_flying { @fly(around) } else { @rest(around) }
+}
+
+// The way that its own compasses and its neighbors' calls, between them, tell it to go. The less it
+// trusts its compasses, the more the calls count.
+pub fn Bird.wish(self, calls: Opinion?) -> Angle? {
+  own = @mind.opinion(@senses)
+    .map(opinion => Opinion { ..opinion, south: angle.wrap(opinion.south + @leaning) })
+  mind.merge(own, calls)?.south
+}
+
+fn Bird.rest(edit self, around: Surroundings) {
+  match around.conditions.phase {
+    :day => @body.feed(around.food)
+    :dusk => {
+      @mind.compare(@senses)
+      @turn_toward(@wish(none))
+    }
+    :night if around.is_time_to_leave and @body.fat >= fat_to_depart => {
+      // With no cue to go by and nobody to follow, it waits.
+      if @wish(around.calls) is not none { @body.take_off() }
+    }
+    else => {}
+  }
+}
+
+fn Bird.fly(edit self, around: Surroundings) {
+  is_night = around.conditions.phase == :night
+  if @body.fat == 0 or (not is_night and around.landfall is none) {
+    @body.land()
+    return
+  }
+
+  @turn_toward(if is_night { @wish(around.calls) } else { around.landfall })
+  for _ in 0..miles_per_step { @body.fly_mile(@heading) }
+}
+
+// With nothing to turn toward, it holds its course.
+fn Bird.turn_toward(edit self, goal: Angle?) {
+  if goal is some(direction) { @heading = angle.blend(@heading, 5, direction, 1) }
+}
+
+fn after_step(before: Bird, around: Surroundings) -> Bird? {
+  var after = before
+  after.step(around)
+  after
+}
+
+// Nothing about a bird, now or later, depends on where a hidden cue points.
+pub proof fn hidden_cues_change_nothing(bird: Bird, around: Surroundings, tricked: Sky) {
+  require every cue: Cue {
+    if around.conditions.shows(cue) { tricked.reading(cue) == around.sky.reading(cue) }
+  }
+
+  claim if after_step(bird, around) is some(plain)
+      and after_step(bird, Surroundings { ..around, sky: tricked }) is some(fooled) {
+    plain == fooled
+  }
+}
