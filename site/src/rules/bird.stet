@@ -3,12 +3,13 @@
 import ./angle { Angle }
 import ./body { Body, Place }
 import ./mind { Mind, Opinion }
-import ./senses { Conditions, Cue, Senses, Sky }
+import ./senses { Conditions, Cue, Phase, Senses, Sky }
 
 pub const miles_per_step = 2
 
-// A night's flight, and a reserve for finding somewhere to land.
-pub const fat_to_depart = 260
+// A bird leaves with enough fat for a night's flight, and a reserve for finding somewhere to land.
+const reserve = 160
+pub const fat_to_depart = 180 + reserve
 
 // All that the world offers one bird at one moment.
 pub data Surroundings {
@@ -62,6 +63,11 @@ pub fn Bird.wish(self, calls: Opinion?) -> Angle? {
   mind.merge(own, calls)?.south
 }
 
+// A bird migrates only by night, and only until it's down to its reserve.
+pub fn Bird.seeks_land(self, phase: Phase) -> Bool {
+  @body.is_flying and (phase != :night or @body.fat <= reserve)
+}
+
 fn Bird.rest(edit self, around: Surroundings) {
   match around.conditions.phase {
     :day => @body.feed(around.food)
@@ -78,13 +84,13 @@ fn Bird.rest(edit self, around: Surroundings) {
 }
 
 fn Bird.fly(edit self, around: Surroundings) {
-  is_night = around.conditions.phase == :night
-  if @body.fat == 0 or (not is_night and around.landfall is none) {
+  seeks_land = @seeks_land(around.conditions.phase)
+  if @body.fat == 0 or (seeks_land and around.landfall is none) {
     @body.land()
     return
   }
 
-  @turn_toward(if is_night { @wish(around.calls) } else { around.landfall })
+  @turn_toward(if seeks_land { around.landfall } else { @wish(around.calls) })
   for _ in 0..miles_per_step { @body.fly_mile(@heading) }
 }
 

@@ -14,21 +14,21 @@ fn fed_bird(fat: Int, trust: mind.Trust = 800) -> Bird {
 }
 
 fn airborne(trust: mind.Trust = 800) -> Bird {
-  var bird = fed_bird(300, trust: trust)
+  var bird = fed_bird(360, trust: trust)
   bird.step(Surroundings { conditions: clear_night, is_time_to_leave: true })
   bird
 }
 
 test "a bird leaves only with enough fat" {
-  var lean = fed_bird(259), plump = fed_bird(260)
+  var lean = fed_bird(339), plump = fed_bird(340)
   live_through(edit lean, 11, Surroundings { conditions: clear_night, is_time_to_leave: true })
   live_through(edit plump, 11, Surroundings { conditions: clear_night, is_time_to_leave: true })
   expect not lean.body.is_flying
-  expect plump.body.at == Place { east: 0, south: 20 * body.mile } and plump.body.fat == 240
+  expect plump.body.at == Place { east: 0, south: 20 * body.mile } and plump.body.fat == 320
 }
 
 test "a bird that can sense nothing waits until it hears others go" {
-  var bird = fed_bird(300)
+  var bird = fed_bird(360)
   alone = Surroundings { conditions: blind_night, is_time_to_leave: true }
   live_through(edit bird, 5, alone)
   expect not bird.body.is_flying
@@ -46,7 +46,7 @@ test "a doubtful bird gives way to its neighbors more than a sure one" {
 }
 
 test "last evening's false correction steers tonight's flight, with the trick gone" {
-  var bird = fed_bird(300)
+  var bird = fed_bird(360)
   dusk = Surroundings { sky: Sky { field: degrees(60) }, conditions: Conditions { phase: :dusk } }
   live_through(edit bird, 40, dusk)
   cloudy = Conditions { phase: :night, has_cloud: true }
@@ -64,8 +64,14 @@ test "at dawn a bird makes for its landfall, and lands when it's there" {
   expect not bird.body.is_flying
 }
 
-test "a bird comes down where its fat runs out" {
+test "a bird that's down to its reserve lands, even by night" {
   var bird = airborne()
   live_through(edit bird, 200, Surroundings { conditions: clear_night })
-  expect not bird.body.is_flying and bird.body.at.south == 300 * body.mile
+  expect not bird.body.is_flying and bird.body.fat == 160
+}
+
+test "a bird with nowhere to land comes down where its fat runs out" {
+  var bird = airborne()
+  live_through(edit bird, 200, Surroundings { conditions: clear_night, landfall: 0 })
+  expect not bird.body.is_flying and bird.body.at.south == 360 * body.mile
 }

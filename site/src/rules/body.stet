@@ -4,7 +4,7 @@ import ./angle { Angle }
 
 // Places are whole numbers of paces, so that a distance can be proved.
 pub const mile = 10_000
-pub const most_fat = 420
+pub const most_fat = 480
 
 pub data Place { east: Int, south: Int }
 

@@ -23,7 +23,7 @@ const lands: [Stretch; _] = [
   Stretch { from: vec2(480, 1250), to: vec2(1050, 1270), radius: 135 },
   Stretch { from: vec2(1080, 1010), to: vec2(1130, 1030), radius: 36 },
   Stretch { from: vec2(150, 960), to: vec2(200, 1080), radius: 30 },
-  Stretch { from: vec2(1310, 1160), to: vec2(1360, 1240), radius: 28 },
+  Stretch { from: vec2(1310, 1160), to: vec2(1360, 1240), radius: 40 },
 ]
 
 const waters: [Stretch; _] = [

@@ -1,0 +1,56 @@
+// Every bird that's on its way. A new flock fledges in the north each morning.
+import shading { Vec2 }
+import ./clock
+import ./stops
+import ./traveler { Fate, Traveler }
+
+pub const flock_size = 80
+
+// Where and when one journey ended.
+pub data Ending { at: Vec2, fate: Fate, tick: Int }
+
+pub data Tally { fledged: Int = 0, arrived: Int = 0, stayed: Int = 0, drowned: Int = 0 }
+
+// `endings` has only those of the last two days.
+pub type Migration {
+  pub readonly tick: Int = 0,
+  pub readonly travelers: List<Traveler> = [],
+  pub readonly endings: List<Ending> = [],
+  pub readonly tally: Tally = Tally {},
+}
+
+pub fn Migration.new() -> Migration { Migration {} }
+
+pub fn Migration.step(edit self) {
+  if clock.time_of_day(@tick) == 0 { @begin_day() }
+
+  var finished = List<Int>()
+  for edit traveler in @travelers {
+    fate = traveler.step(@tick) else continue
+    finished.push(traveler.id)
+    @endings.push(Ending { at: traveler.at(), fate, tick: @tick })
+    @tally.count(fate)
+  }
+
+  if not finished.is_empty() { @travelers.retain(traveler => not finished.has(traveler.id)) }
+  @tick += 1
+}
+
+fn Migration.begin_day(edit self) {
+  today = clock.day_of(@tick)
+  nest = stops.nesting_grounds[today % stops.nesting_grounds.size]
+  for _ in 0..flock_size {
+    @travelers.push(Traveler(@tally.fledged, today, nest.at))
+    @tally.fledged += 1
+  }
+
+  @endings.retain(ending => clock.day_of(ending.tick) >= today - 2)
+}
+
+fn Tally.count(edit self, fate: Fate) {
+  match fate {
+    :arrived => @arrived += 1
+    :stayed => @stayed += 1
+    :drowned => @drowned += 1
+  }
+}

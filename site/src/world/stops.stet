@@ -1,0 +1,70 @@
+// The places where birds gather and feed best. They can rest on any land, but fatten slowly there.
+import shading { Vec2, vec2 }
+import ./continent
+
+// A flock roosts within this many miles of a stop.
+pub const radius: F32 = 16
+
+// From this far away, a bird can pick out a stop in the morning light.
+const sight: F32 = 80
+
+pub data Stop { name: Text, at: Vec2 }
+
+fn stop(name: Str, x: F32, y: F32) -> Stop { Stop { name, at: vec2(x, y) } }
+
+// Flocks set out from these in turn, in an order that keeps each one clear of the last.
+pub const nesting_grounds: List<Stop> = [
+  stop("Cloudberry Moor", 600, 170),
+  stop("Far Spruce", 1130, 180),
+  stop("Larch Fell", 390, 190),
+  stop("Tern Head", 900, 170),
+]
+
+pub const all: List<Stop> = nesting_grounds + [
+  stop("Alder Carr", 400, 390),
+  stop("Glass Mere", 600, 390),
+  stop("Rowan Gap", 760, 370),
+  stop("High Tarn", 910, 400),
+  stop("Juniper Ledge", 1100, 400),
+  stop("Eastlight", 1280, 390),
+  stop("Puffin Sound", 190, 600),
+  stop("Bramble Dell", 440, 600),
+  stop("Heron Marsh", 630, 600),
+  stop("Elder Wood", 820, 600),
+  stop("Reedmouth", 1000, 620),
+  stop("Sloe Hedges", 1170, 620),
+  stop("Gull Cliffs", 350, 810),
+  stop("Palm Wells", 580, 810),
+  stop("Bitter Spring", 800, 810),
+  stop("Last Orchard", 1240, 850),
+  stop("Myrtle Cove", 390, 1020),
+  stop("Fig Valley", 590, 1020),
+  stop("Tamarisk", 830, 1010),
+  stop("Lantern Isle", 1080, 1055),
+  stop("Mango Coast", 420, 1250),
+  stop("Everleaf", 620, 1260),
+  stop("Orchid Deep", 820, 1250),
+  stop("Cinnamon Bay", 990, 1270),
+  stop("Cape Ember", 1140, 1240),
+  stop("Petrel Rock", 1288, 1152),
+]
+
+pub fn nearest(at: Vec2) -> Stop {
+  all.min_by(stop => (stop.at - at).length_squared()) else panic("the continent has stops")
+}
+
+// Where a bird that's in the air at dawn makes for, or none if it should land where it is.
+pub fn refuge(at: Vec2) -> Vec2? {
+  stop = all.min_by(stop => detour(at, stop.at)) else panic("the continent has stops")
+  if detour(at, stop.at) < sight or not continent.is_land(at) { stop.at } else { none }
+}
+
+// Miles back to the north count extra, or a bird that had flown out to sea would return to the
+// same shore every morning.
+fn detour(from: Vec2, to: Vec2) -> F32 { (to - from).length() + max(from.y - to.y, 0) * 0.8 }
+
+// The units of fat that a bird can gain here in each tick of the day.
+pub fn food_at(at: Vec2) -> u8 {
+  if (nearest(at).at - at).length() < 2 * radius { return 9 }
+  u8((3 + continent.lushness(at) * 4).to_int_clamped(3, 6))
+}

@@ -1,0 +1,99 @@
+// A bird on the map. This works out what the world offers it, and the rules decide what it does.
+import math { tau }
+import shading { Vec2, direction, noise, sqrt, vec2 }
+import ../rules/angle { Angle }
+import ../rules/bird { Bird, Surroundings }
+import ../rules/body { Place, mile }
+import ../rules/mind { Mind, Trust }
+import ../rules/senses { Conditions, Sky }
+import ./clock
+import ./continent
+import ./stops
+
+// A bird that's still on its way after this many days spends the winter where it is.
+const season_days = 14
+
+pub type Fate = arrived | stayed | drowned
+
+// A flock is known by the day that it set out. `was_at` is where the bird was a tick ago.
+pub type Traveler {
+  pub readonly id: Int,
+  pub readonly flock: Int,
+  pub readonly bird: Bird,
+  pub readonly was_at: Vec2,
+  food: u8,
+}
+
+// One of the numbers from 0.0 to 1.0 that make each bird an individual.
+fn quirk(id: Int, which: Int) -> F32 { shading.random(id *% 8 +% which) }
+
+// Each bird takes the same spot in every roost.
+fn perch(id: Int) -> Vec2 {
+  direction(quirk(id, 0) * tau) * (sqrt(quirk(id, 1)) * stops.radius)
+}
+
+fn inborn_trust(id: Int, which: Int) -> Trust {
+  (400 + quirk(id, which) * 450).to_int_clamped(400, 850)
+}
+
+pub fn Traveler.new(id: Int, flock: Int, nest: Vec2) -> Traveler {
+  at = nest + perch(id)
+  place = Place { east: (at.x * mile).to_int_clamped(), south: (at.y * mile).to_int_clamped() }
+  mind = Mind(inborn_trust(id, 2), inborn_trust(id, 3), inborn_trust(id, 4))
+  leaning = tenths((quirk(id, 5) - 0.5) * 30)
+  Traveler { id, flock, bird: Bird(place, mind, leaning), was_at: at, food: stops.food_at(at) }
+}
+
+fn tenths(degrees: F32) -> Angle { angle.from_radians(degrees.to_radians()) }
+
+pub fn Traveler.at(self) -> Vec2 {
+  vec2(F32(@bird.body.at.east) / mile, F32(@bird.body.at.south) / mile)
+}
+
+pub fn Traveler.is_flying(self) -> Bool { @bird.body.is_flying }
+
+// Returns the bird's fate, if its journey ends with this tick.
+pub fn Traveler.step(edit self, tick: Int) -> Fate? {
+  was_flying = @is_flying()
+  @was_at = @at()
+  @bird.step(@surroundings(tick))
+  if @is_flying() { return none }
+
+  if was_flying {
+    if not continent.is_land(@at()) { return Fate.drowned }
+    if @at().y > continent.winter_line { return Fate.arrived }
+    @food = stops.food_at(@at())
+  }
+
+  if clock.day_of(tick) - @flock >= season_days { Fate.stayed } else { none }
+}
+
+fn Traveler.surroundings(self, tick: Int) -> Surroundings {
+  phase = clock.phase_of(tick)
+
+  // A flock streams away over the first second of the night, and stragglers wait for the next.
+  since_nightfall = clock.time_of_day(tick) - clock.night_begins
+  Surroundings {
+    sky: @sky(tick),
+    conditions: Conditions { phase },
+    food: @food,
+    is_time_to_leave: quirk(@id, 6) * 10 <= F32(since_nightfall) < 30,
+    landfall: if @bird.seeks_land(phase) { @landfall() } else { none },
+  }
+}
+
+// No bird reads a cue perfectly. Its errors drift by a few degrees.
+pub fn Traveler.sky(self, tick: Int) -> Sky {
+  Sky { sunset: @misreading(tick, 0), stars: @misreading(tick, 1), field: @misreading(tick, 2) }
+}
+
+fn Traveler.misreading(self, tick: Int, which: Int) -> Angle {
+  tenths((noise(vec2(F32(tick % 100_000) / 60, F32(@id % 1000 * 3 + which))) - 0.5) * 14)
+}
+
+fn Traveler.landfall(self) -> Angle? {
+  way = (try stops.refuge(@at())) + perch(@id) - @at()
+
+  // A bird can't turn tightly enough to hit its perch exactly, and would circle it until it fell.
+  if way.length() < 9 { none } else { angle.from_radians((-way.x).atan2(way.y)) }
+}
