@@ -1,4 +1,8 @@
+import shading { Vec2, vec2 }
 import test_tabs { BrowserTab, TestColor, css, open_blank_tab, open_tab, wait }
+import ./page/state
+import ./world/migration { Migration }
+import ./world/stops
 
 with test_tabs
 
@@ -11,6 +15,14 @@ fn open_world() -> BrowserTab {
   tab
 }
 
+// Lets time pass without drawing, which is slow in a test, and then draws a frame.
+fn skip(tab: BrowserTab, time: Duration) {
+  tab.set_gpu_drawing(false)
+  wait(time)
+  tab.set_gpu_drawing(true)
+  wait(34ms)
+}
+
 // The color at a place on the map, in miles.
 fn map_color(tab: BrowserTab, x: F64, y: F64) -> TestColor {
   map = tab.bounding_box(css("#map"))
@@ -18,7 +30,9 @@ fn map_color(tab: BrowserTab, x: F64, y: F64) -> TestColor {
 }
 
 test "the desert, the forest and the sea are where the map has them" {
+  set_time_limit(3m)
   tab = open_world()
+  skip(tab, 8s)  // It's now day.
   (desert, forest, gulf) =
     (map_color(tab, 680.0, 840.0), map_color(tab, 750.0, 1330.0), map_color(tab, 1040.0, 850.0))
   expect desert.r > forest.r + 10 and forest.g > forest.r + 10
@@ -28,4 +42,28 @@ test "the desert, the forest and the sea are where the map has them" {
 test "a browser with no GPU is told so" {
   tab = open_tab("/")
   expect tab.is_visible("This page needs WebGPU.")
+}
+
+// The same world as the page's, which lets a test know where to look.
+fn world_at(tick: Int) -> Migration {
+  var world = Migration()
+  for _ in 0..tick { world.step() }
+  world
+}
+
+fn color_of(tab: BrowserTab, at: Vec2) -> TestColor { map_color(tab, F64(at.x), F64(at.y)) }
+
+fn brightness(color: TestColor) -> Int { color.r + color.g + color.b }
+
+test "birds are bright where they are, and leave a blue-green trail back to their roost" {
+  set_time_limit(3m)
+  tab = open_world()
+  world = world_at(state.opening_tick)
+  for one in world.travelers.filter(one => one.id % 40 == 0) {
+    expect brightness(color_of(tab, one.was_at)) > 250
+  }
+
+  nest = stops.nesting_grounds[2].at
+  (behind, beside) = (color_of(tab, nest + vec2(0, 40)), color_of(tab, nest + vec2(90, 40)))
+  expect behind.b > 150 and behind.b > behind.r + 40 and brightness(beside) < 150
 }

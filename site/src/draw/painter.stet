@@ -1,30 +1,67 @@
 // Draws each frame, and keeps what's worth keeping on the GPU between them. None of the world is
 // kept here, so losing the GPU loses nothing.
 import browser
+import gpu
 import graphics { Frame, Texture }
-import shading { Camera2d, black }
+import shading { Camera2d, black, transparent }
+import ../world/migration { Migration }
+import ../world/trails { Stroke, Trails }
 import ./chart
+import ./flights
+import ./glow
 import ./layout { Layout }
 import ./light { Light }
 
 type Survey { camera: Camera2d, texture: Texture }
 
-pub type Painter { survey: Survey? = none }
+// `trails` has each day's strokes.
+pub type Painter { survey: Survey? = none, trails: Map<Int, gpu.Buffer<Stroke>> = Map() }
 
 pub fn Painter.new() -> Painter { Painter {} }
 
-pub fn Painter.draw(edit self, canvas: HTMLCanvasElement, layout: Layout, time: F32) {
+pub fn Painter.draw(
+  edit self,
+  canvas: HTMLCanvasElement,
+  layout: Layout,
+  world: Migration,
+  time: F32,
+) {
+  var frame = Frame.new(canvas)
   camera = layout.map_camera()
-  frame = Frame.new(canvas)
-  ground = @ground(camera, frame)
   light = Light.at(time, 0)
   pixel_miles = camera.size.y / F32(frame.height)
+  ground = @ground(camera, frame)
+  @send_trails(world.trails)
+
+  lights = frame.render_to_texture(frame.width, frame.height, transparent, (edit pass) => {
+    pass.camera = camera
+    for _, strokes in @trails { flights.draw_trails(edit pass, strokes, time, pixel_miles) }
+    flights.draw_trails(
+      edit pass,
+      gpu.Buffer.of(flights.trail_tips(world, time)),
+      time,
+      pixel_miles,
+    )
+    flights.draw_birds(edit pass, gpu.Buffer.of(flights.marks(world, time)), pixel_miles)
+  })
+
+  halo = glow.blur(edit frame, lights)
   frame.render_to_screen(black, (edit pass) => {
     pass.camera = camera
     pass.fill(pixel => {
-      chart.color_at(pixel.position_2d(), pixel.sample(ground, pixel.uv), light, pixel_miles)
+      below = chart.color_at(pixel.position_2d(), ground.sample(pixel.uv), light, pixel_miles)
+      glow.develop(below + lights.sample(pixel.uv).rgb() + halo.sample(pixel.uv).rgb() * 0.45)
     })
   })
+}
+
+fn Painter.send_trails(edit self, record: Trails) {
+  @trails.retain((day, _) => record.sheets.any(sheet => sheet.day == day))
+  for sheet in record.sheets {
+    if @trails.get(sheet.day)?.size != sheet.strokes.size {
+      @trails[sheet.day] = gpu.Buffer.of(sheet.strokes)
+    }
+  }
 }
 
 // The survey is made again whenever the window changes.

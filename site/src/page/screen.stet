@@ -6,7 +6,7 @@ import page
 import shading { vec2 }
 import ../draw/layout { Layout, Square }
 import ../draw/painter { Painter }
-import ../world/clock
+import ./state
 
 var canvas: HTMLCanvasElement? = none
 var has_gpu: Bool? = none
@@ -27,13 +27,15 @@ task find_gpu {
 task animate {
   run while @has_gpu == true and @canvas is some(target)
 
-  var painter = Painter()
+  var painter = Painter(), last_frame = await Window.next_frame()
   loop {
     now = await Window.next_frame()
+
+    // A hidden tab gets no frames, so the gap is limited.
+    state.advance(min(now - last_frame, 250.0) / 1000.0)
+    last_frame = now
     graphics.resize_to_display(target)
-    if measure() is some(layout) {
-      painter.draw(target, layout, F32(now / 1000.0) * clock.ticks_per_second)
-    }
+    if measure() is some(layout) { painter.draw(target, layout, state.world, state.time()) }
   }
 }
 

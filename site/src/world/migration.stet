@@ -2,6 +2,7 @@
 import shading { Vec2 }
 import ./clock
 import ./stops
+import ./trails { Stroke, Trails }
 import ./traveler { Fate, Traveler }
 
 pub const flock_size = 80
@@ -16,6 +17,7 @@ pub type Migration {
   pub readonly tick: Int = 0,
   pub readonly travelers: List<Traveler> = [],
   pub readonly endings: List<Ending> = [],
+  pub readonly trails: Trails = Trails(),
   pub readonly tally: Tally = Tally {},
 }
 
@@ -34,6 +36,13 @@ pub fn Migration.step(edit self) {
 
   if not finished.is_empty() { @travelers.retain(traveler => not finished.has(traveler.id)) }
   @tick += 1
+  if @tick % trails.ticks_per_stroke == 0 { @extend_trails() }
+}
+
+fn Migration.extend_trails(edit self) {
+  var strokes = List<Stroke>()
+  for edit traveler in @travelers { strokes.push(traveler.next_stroke(@tick) else continue) }
+  @trails.add(@tick, strokes)
 }
 
 fn Migration.begin_day(edit self) {

@@ -20,3 +20,14 @@ test "left alone, nearly every bird arrives, and each is accounted for" {
   expect tally.arrived > 400 and tally.drowned + tally.stayed == 0
   expect tally.fledged == tally.arrived + migration.travelers.size
 }
+
+test "the trails are as long as the flights, and old ones are dropped" {
+  var migration = Migration()
+  run_until(edit migration, 1, 30)
+  miles = F32(migration.travelers.sum(one => one.bird.body.miles_flown))
+  strokes = migration.trails.sheets.flat_map(sheet => sheet.strokes)
+  expect 0.99 < strokes.sum(stroke => (stroke.to - stroke.from).length()) / miles <= 1
+
+  run_until(edit migration, 8, 10)
+  expect migration.trails.sheets.map(sheet => sheet.day) == [3, 4, 5, 6, 7, 8]
+}

@@ -6,7 +6,7 @@ import ./continent
 pub const radius: F32 = 16
 
 // From this far away, a bird can pick out a stop in the morning light.
-const sight: F32 = 80
+const sight: F32 = 105
 
 pub data Stop { name: Text, at: Vec2 }
 

@@ -14,6 +14,6 @@ test "a stop feeds a bird best, and the desert worst" {
 
 test "at dawn a bird makes for a stop that's ahead, and turns back only from the sea" {
   expect refuge(vec2(630, 550)) == vec2(630, 600)
-  expect refuge(vec2(630, 660)) is none
+  expect refuge(vec2(630, 680)) is none
   expect refuge(vec2(990, 1490)) == vec2(990, 1270)
 }

@@ -9,18 +9,21 @@ import ../rules/senses { Conditions, Sky }
 import ./clock
 import ./continent
 import ./stops
+import ./trails { Steering, Stroke }
 
 // A bird that's still on its way after this many days spends the winter where it is.
 const season_days = 14
 
 pub type Fate = arrived | stayed | drowned
 
-// A flock is known by the day that it set out. `was_at` is where the bird was a tick ago.
+// A flock is known by the day that it set out. `was_at` is where the bird was a tick ago, and
+// `trail_end` is where its last stroke ended.
 pub type Traveler {
   pub readonly id: Int,
   pub readonly flock: Int,
   pub readonly bird: Bird,
   pub readonly was_at: Vec2,
+  pub readonly trail_end: Vec2,
   food: u8,
 }
 
@@ -41,7 +44,14 @@ pub fn Traveler.new(id: Int, flock: Int, nest: Vec2) -> Traveler {
   place = Place { east: (at.x * mile).to_int_clamped(), south: (at.y * mile).to_int_clamped() }
   mind = Mind(inborn_trust(id, 2), inborn_trust(id, 3), inborn_trust(id, 4))
   leaning = tenths((quirk(id, 5) - 0.5) * 30)
-  Traveler { id, flock, bird: Bird(place, mind, leaning), was_at: at, food: stops.food_at(at) }
+  Traveler {
+    id,
+    flock,
+    bird: Bird(place, mind, leaning),
+    was_at: at,
+    trail_end: at,
+    food: stops.food_at(at),
+  }
 }
 
 fn tenths(degrees: F32) -> Angle { angle.from_radians(degrees.to_radians()) }
@@ -49,6 +59,9 @@ fn tenths(degrees: F32) -> Angle { angle.from_radians(degrees.to_radians()) }
 pub fn Traveler.at(self) -> Vec2 {
   vec2(F32(@bird.body.at.east) / mile, F32(@bird.body.at.south) / mile)
 }
+
+// Where to draw the bird, when this much of a tick has gone by.
+pub fn Traveler.seen_at(self, progress: F32) -> Vec2 { @was_at.mix(@at(), progress) }
 
 pub fn Traveler.is_flying(self) -> Bool { @bird.body.is_flying }
 
@@ -66,6 +79,13 @@ pub fn Traveler.step(edit self, tick: Int) -> Fate? {
   }
 
   if clock.day_of(tick) - @flock >= season_days { Fate.stayed } else { none }
+}
+
+// The way that the bird has come since it was last asked, if it has moved.
+pub fn Traveler.next_stroke(edit self, tick: Int) -> Stroke? {
+  if @trail_end == @was_at { return none }
+  from = replace(edit @trail_end, @was_at)
+  Stroke { from, to: @was_at, time: F32(tick), steering: Steering.of(@bird, tick - 1) }
 }
 
 fn Traveler.surroundings(self, tick: Int) -> Surroundings {

@@ -1,0 +1,27 @@
+// The world that the page shows, and how it's moved on.
+import ../world/clock
+import ../world/migration { Migration }
+
+// The page opens in the middle of the seventh night, when there are flocks all the way south.
+pub const opening_tick = 6 * clock.ticks_per_day + 135
+
+pub var world = warmed_up()
+
+// The part of the next tick that has gone by.
+var progress = 0.0
+
+fn warmed_up() -> Migration {
+  var fresh = Migration()
+  for _ in 0..opening_tick { fresh.step() }
+  fresh
+}
+
+pub fn time() -> F32 { F32(F64(@world.tick) + @progress) }
+
+pub fn advance(seconds: F64) {
+  @progress += seconds * clock.ticks_per_second
+  while @progress >= 1.0 {
+    @world.step()
+    @progress -= 1.0
+  }
+}
