@@ -3,6 +3,7 @@ import test_tabs { BrowserTab, TestColor, css, open_blank_tab, open_tab, wait }
 import ./page/state
 import ./world/migration { Migration }
 import ./world/stops
+import ./world/tricks { Tricks }
 
 with test_tabs
 
@@ -47,7 +48,7 @@ test "a browser with no GPU is told so" {
 // The same world as the page's, which lets a test know where to look.
 fn world_at(tick: Int) -> Migration {
   var world = Migration()
-  for _ in 0..tick { world.step() }
+  for _ in 0..tick { world.step(Tricks {}) }
   world
 }
 

@@ -4,6 +4,7 @@ import ./clock
 import ./stops
 import ./trails { Stroke, Trails }
 import ./traveler { Fate, Traveler }
+import ./tricks { Tricks }
 
 pub const flock_size = 80
 
@@ -23,12 +24,12 @@ pub type Migration {
 
 pub fn Migration.new() -> Migration { Migration {} }
 
-pub fn Migration.step(edit self) {
+pub fn Migration.step(edit self, tricks: Tricks) {
   if clock.time_of_day(@tick) == 0 { @begin_day() }
 
   var finished = List<Int>()
   for edit traveler in @travelers {
-    fate = traveler.step(@tick) else continue
+    fate = traveler.step(@tick, tricks) else continue
     finished.push(traveler.id)
     @endings.push(Ending { at: traveler.at(), fate, tick: @tick })
     @tally.count(fate)

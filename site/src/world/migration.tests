@@ -1,5 +1,7 @@
-fn run_until(edit migration: Migration, day: Int, time: Int) {
-  while migration.tick < day * clock.ticks_per_day + time { migration.step() }
+import ./tricks { Magnet }
+
+fn run_until(edit migration: Migration, day: Int, time: Int, tricks: Tricks = Tricks {}) {
+  while migration.tick < day * clock.ticks_per_day + time { migration.step(tricks) }
 }
 
 test "a flock feeds by day, and is some 170 miles south by dawn" {
@@ -30,4 +32,45 @@ test "the trails are as long as the flights, and old ones are dropped" {
 
   run_until(edit migration, 8, 10)
   expect migration.trails.sheets.map(sheet => sheet.day) == [3, 4, 5, 6, 7, 8]
+}
+
+// How many degrees west of south the first flock is flying, on average, in the middle of a night.
+fn course_on(edit migration: Migration, night: Int, tricks: Tricks = Tricks {}) -> Int {
+  run_until(edit migration, night, 150, tricks: tricks)
+  flying = migration.travelers.filter(one => one.flock == 0 and one.is_flying())
+  flying.sum(one => Int(one.bird.heading)) / flying.size / 10
+}
+
+test "a magnet at dusk bends that night's flight after it's gone, and the next night recovers" {
+  var migration = Migration()
+  magnet = Magnet { at: stops.nesting_grounds[0].at, turn: 80 }
+  run_until(edit migration, 0, clock.night_begins, tricks: Tricks { magnet })
+  expect -38 < course_on(edit migration, 0) < -22
+  expect course_on(edit migration, 1).abs() < 5
+}
+
+test "a magnet that's gone before dusk teaches nothing" {
+  var tricked = Migration(), left_alone = Migration()
+  magnet = Magnet { at: stops.nesting_grounds[0].at, turn: 80 }
+  run_until(edit tricked, 0, clock.dusk_begins, tricks: Tricks { magnet })
+  run_until(edit tricked, 1, 0)
+  run_until(edit left_alone, 1, 0)
+  expect tricked == left_alone
+}
+
+test "a slid sunset bends the flight of a night in which it can't be seen" {
+  var migration = Migration()
+  run_until(edit migration, 0, clock.night_begins, tricks: Tricks { sunset: 50 })
+  expect 42 < course_on(edit migration, 0) < 52
+}
+
+test "turned stars bend a flight at once, are corrected at dusk, and are missed when put back" {
+  var migration = Migration()
+  turned = Tricks { stars: -60 }
+  run_until(edit migration, 0, 110)
+  expect -35 < course_on(edit migration, 0, tricks: turned) < -25
+
+  run_until(edit migration, 1, 110, tricks: turned)
+  expect migration.travelers.all(one => one.bird.mind.compass(:stars).correction > 450)
+  expect 18 < course_on(edit migration, 1) < 32
 }

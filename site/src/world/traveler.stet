@@ -10,6 +10,7 @@ import ./clock
 import ./continent
 import ./stops
 import ./trails { Steering, Stroke }
+import ./tricks { Tricks }
 
 // A bird that's still on its way after this many days spends the winter where it is.
 const season_days = 14
@@ -40,8 +41,9 @@ fn inborn_trust(id: Int, which: Int) -> Trust {
 }
 
 pub fn Traveler.new(id: Int, flock: Int, nest: Vec2) -> Traveler {
-  at = nest + perch(id)
-  place = Place { east: (at.x * mile).to_int_clamped(), south: (at.y * mile).to_int_clamped() }
+  paces = (nest + perch(id)) * mile
+  place = Place { east: paces.x.to_int_clamped(), south: paces.y.to_int_clamped() }
+  at = in_miles(place)
   mind = Mind(inborn_trust(id, 2), inborn_trust(id, 3), inborn_trust(id, 4))
   leaning = tenths((quirk(id, 5) - 0.5) * 30)
   Traveler {
@@ -56,9 +58,9 @@ pub fn Traveler.new(id: Int, flock: Int, nest: Vec2) -> Traveler {
 
 fn tenths(degrees: F32) -> Angle { angle.from_radians(degrees.to_radians()) }
 
-pub fn Traveler.at(self) -> Vec2 {
-  vec2(F32(@bird.body.at.east) / mile, F32(@bird.body.at.south) / mile)
-}
+fn in_miles(place: Place) -> Vec2 { vec2(F32(place.east), F32(place.south)) / mile }
+
+pub fn Traveler.at(self) -> Vec2 { in_miles(@bird.body.at) }
 
 // Where to draw the bird, when this much of a tick has gone by.
 pub fn Traveler.seen_at(self, progress: F32) -> Vec2 { @was_at.mix(@at(), progress) }
@@ -66,10 +68,10 @@ pub fn Traveler.seen_at(self, progress: F32) -> Vec2 { @was_at.mix(@at(), progre
 pub fn Traveler.is_flying(self) -> Bool { @bird.body.is_flying }
 
 // Returns the bird's fate, if its journey ends with this tick.
-pub fn Traveler.step(edit self, tick: Int) -> Fate? {
+pub fn Traveler.step(edit self, tick: Int, tricks: Tricks) -> Fate? {
   was_flying = @is_flying()
   @was_at = @at()
-  @bird.step(@surroundings(tick))
+  @bird.step(@surroundings(tick, tricks))
   if @is_flying() { return none }
 
   if was_flying {
@@ -88,13 +90,13 @@ pub fn Traveler.next_stroke(edit self, tick: Int) -> Stroke? {
   Stroke { from, to: @was_at, time: F32(tick), steering: Steering.of(@bird, tick - 1) }
 }
 
-fn Traveler.surroundings(self, tick: Int) -> Surroundings {
+fn Traveler.surroundings(self, tick: Int, tricks: Tricks) -> Surroundings {
   phase = clock.phase_of(tick)
 
   // A flock streams away over the first second of the night, and stragglers wait for the next.
   since_nightfall = clock.time_of_day(tick) - clock.night_begins
   Surroundings {
-    sky: @sky(tick),
+    sky: @sky(tick, tricks),
     conditions: Conditions { phase },
     food: @food,
     is_time_to_leave: quirk(@id, 6) * 10 <= F32(since_nightfall) < 30,
@@ -103,12 +105,18 @@ fn Traveler.surroundings(self, tick: Int) -> Surroundings {
 }
 
 // No bird reads a cue perfectly. Its errors drift by a few degrees.
-pub fn Traveler.sky(self, tick: Int) -> Sky {
-  Sky { sunset: @misreading(tick, 0), stars: @misreading(tick, 1), field: @misreading(tick, 2) }
+pub fn Traveler.sky(self, tick: Int, tricks: Tricks) -> Sky {
+  shown = tricks.sky_at(@at())
+  Sky {
+    sunset: angle.wrap(shown.sunset + @misreading(tick, 0)),
+    stars: angle.wrap(shown.stars + @misreading(tick, 1)),
+    field: angle.wrap(shown.field + @misreading(tick, 2)),
+  }
 }
 
-fn Traveler.misreading(self, tick: Int, which: Int) -> Angle {
-  tenths((noise(vec2(F32(tick % 100_000) / 60, F32(@id % 1000 * 3 + which))) - 0.5) * 14)
+fn Traveler.misreading(self, tick: Int, which: Int) -> Int {
+  drift = noise(vec2(F32(tick % 100_000) / 60, F32(@id % 1000 * 3 + which))) - 0.5
+  (drift * 14 * angle.degree).to_int_clamped()
 }
 
 fn Traveler.landfall(self) -> Angle? {
