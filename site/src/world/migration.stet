@@ -1,5 +1,6 @@
 // Every bird that's on its way. A new flock fledges in the north each morning.
 import shading { Vec2 }
+import ./calls { Caller, Chorus }
 import ./clock
 import ./stops
 import ./trails { Stroke, Trails }
@@ -27,9 +28,10 @@ pub fn Migration.new() -> Migration { Migration {} }
 pub fn Migration.step(edit self, tricks: Tricks) {
   if clock.time_of_day(@tick) == 0 { @begin_day() }
 
+  chorus = @chorus()
   var finished = List<Int>()
   for edit traveler in @travelers {
-    fate = traveler.step(@tick, tricks) else continue
+    fate = traveler.step(@tick, tricks, chorus) else continue
     finished.push(traveler.id)
     @endings.push(Ending { at: traveler.at(), fate, tick: @tick })
     @tally.count(fate)
@@ -38,6 +40,13 @@ pub fn Migration.step(edit self, tricks: Tricks) {
   if not finished.is_empty() { @travelers.retain(traveler => not finished.has(traveler.id)) }
   @tick += 1
   if @tick % trails.ticks_per_stroke == 0 { @extend_trails() }
+}
+
+// Every bird hears the calls as they were before any of them moved, so their order doesn't matter.
+fn Migration.chorus(self) -> Chorus {
+  if clock.phase_of(@tick) != :night { return Chorus([]) }
+  migrating = @travelers.filter(one => one.is_flying() and not one.bird.seeks_land(:night))
+  Chorus(migrating.map(one => Caller { id: one.id, at: one.at(), heading: one.bird.heading }))
 }
 
 fn Migration.extend_trails(edit self) {

@@ -74,3 +74,11 @@ test "turned stars bend a flight at once, are corrected at dusk, and are missed 
   expect migration.travelers.all(one => one.bird.mind.compass(:stars).correction > 450)
   expect 18 < course_on(edit migration, 1) < 32
 }
+
+test "listening to one another keeps a flock closer than its leanings would" {
+  var migration = Migration()
+  run_until(edit migration, 0, 120)
+  headings = migration.travelers.sum(one => Int(one.bird.heading).abs())
+  alone = migration.travelers.sum(one => Int(one.bird.wish(none) else 0).abs())
+  expect alone / 2 < headings < alone * 85 / 100
+}

@@ -6,6 +6,7 @@ import ../rules/bird { Bird, Surroundings }
 import ../rules/body { Place, mile }
 import ../rules/mind { Mind, Trust }
 import ../rules/senses { Conditions, Sky }
+import ./calls { Chorus }
 import ./clock
 import ./continent
 import ./stops
@@ -45,7 +46,7 @@ pub fn Traveler.new(id: Int, flock: Int, nest: Vec2) -> Traveler {
   place = Place { east: paces.x.to_int_clamped(), south: paces.y.to_int_clamped() }
   at = in_miles(place)
   mind = Mind(inborn_trust(id, 2), inborn_trust(id, 3), inborn_trust(id, 4))
-  leaning = tenths((quirk(id, 5) - 0.5) * 30)
+  leaning = tenths((quirk(id, 5) - 0.5) * 44)
   Traveler {
     id,
     flock,
@@ -68,10 +69,10 @@ pub fn Traveler.seen_at(self, progress: F32) -> Vec2 { @was_at.mix(@at(), progre
 pub fn Traveler.is_flying(self) -> Bool { @bird.body.is_flying }
 
 // Returns the bird's fate, if its journey ends with this tick.
-pub fn Traveler.step(edit self, tick: Int, tricks: Tricks) -> Fate? {
+pub fn Traveler.step(edit self, tick: Int, tricks: Tricks, chorus: Chorus) -> Fate? {
   was_flying = @is_flying()
   @was_at = @at()
-  @bird.step(@surroundings(tick, tricks))
+  @bird.step(@surroundings(tick, tricks, chorus))
   if @is_flying() { return none }
 
   if was_flying {
@@ -90,7 +91,7 @@ pub fn Traveler.next_stroke(edit self, tick: Int) -> Stroke? {
   Stroke { from, to: @was_at, time: F32(tick), steering: Steering.of(@bird, tick - 1) }
 }
 
-fn Traveler.surroundings(self, tick: Int, tricks: Tricks) -> Surroundings {
+fn Traveler.surroundings(self, tick: Int, tricks: Tricks, chorus: Chorus) -> Surroundings {
   phase = clock.phase_of(tick)
 
   // A flock streams away over the first second of the night, and stragglers wait for the next.
@@ -98,6 +99,7 @@ fn Traveler.surroundings(self, tick: Int, tricks: Tricks) -> Surroundings {
   Surroundings {
     sky: @sky(tick, tricks),
     conditions: Conditions { phase },
+    calls: chorus.heard_by(@id, @at()),
     food: @food,
     is_time_to_leave: quirk(@id, 6) * 10 <= F32(since_nightfall) < 30,
     landfall: if @bird.seeks_land(phase) { @landfall() } else { none },
