@@ -4,6 +4,7 @@ import ./page/state
 import ./world/migration { Migration }
 import ./world/stops
 import ./world/tricks { Tricks }
+import ./world/weather { Kind, Weather }
 
 with test_tabs
 
@@ -47,7 +48,7 @@ test "a browser with no GPU is told so" {
 
 // The same world as the page's, which lets a test know where to look.
 fn world_at(tick: Int) -> Migration {
-  var world = Migration()
+  var world = Migration(has_weather: true)
   for _ in 0..tick { world.step(Tricks {}) }
   world
 }
@@ -67,4 +68,27 @@ test "birds are bright where they are, and leave a blue-green trail back to thei
   nest = stops.nesting_grounds[2].at
   (behind, beside) = (color_of(tab, nest + vec2(0, 40)), color_of(tab, nest + vec2(90, 40)))
   expect behind.b > 150 and behind.b > behind.r + 40 and brightness(beside) < 150
+}
+
+test "haze is golden, cloud is pale blue and an aurora is green" {
+  set_time_limit(3m)
+  tab = open_world()
+  weather = world_at(state.opening_tick).weather
+  (haze, cloud, aurora) =
+    (tint(tab, weather, :haze), tint(tab, weather, :cloud), tint(tab, weather, :aurora))
+  expect haze.r > 35 and haze.r > haze.b - 10
+  expect cloud.b > 70 and cloud.b > cloud.g > cloud.r
+  expect aurora.g > 55 and aurora.g > aurora.r + 15
+}
+
+// The mean color of a line through the middle of the largest patch of this kind.
+fn tint(tab: BrowserTab, weather: Weather, kind: Kind) -> TestColor {
+  patch = weather.patches.filter(patch => patch.kind == kind).max_by(patch => patch.radius())
+    else panic("the page opens with every kind of weather")
+  colors = List.filled_by(8, k => color_of(tab, patch.at + vec2(0, F32(k) * 10 - 35)))
+  TestColor {
+    r: colors.sum(c => c.r) / 8,
+    g: colors.sum(c => c.g) / 8,
+    b: colors.sum(c => c.b) / 8,
+  }
 }

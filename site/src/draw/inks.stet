@@ -7,7 +7,7 @@ pub const stars = rgb(0.17, 0.24, 1.2)
 pub const field = rgb(0.03, 0.75, 0.34)
 
 // For a bird that's using no compass, and one that its compasses are misleading.
-pub const unguided = rgb(0.3, 0.24, 0.26)
+pub const unguided = rgb(0.24, 0.27, 0.4)
 pub const misled = rgb(1.6, 0.1, 0.22)
 
 // A small lead in trust is stretched into a clear difference in color.

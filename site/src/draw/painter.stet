@@ -11,6 +11,7 @@ import ./flights
 import ./glow
 import ./layout { Layout }
 import ./light { Light }
+import ./veils
 
 type Survey { camera: Camera2d, texture: Texture }
 
@@ -45,12 +46,14 @@ pub fn Painter.draw(
     flights.draw_birds(edit pass, gpu.Buffer.of(flights.marks(world, time)), pixel_miles)
   })
 
+  veil = veils.render(edit frame, camera, world.weather.patches, light)
   halo = glow.blur(edit frame, lights)
   frame.render_to_screen(black, (edit pass) => {
     pass.camera = camera
     pass.fill(pixel => {
       below = chart.color_at(pixel.position_2d(), ground.sample(pixel.uv), light, pixel_miles)
-      glow.develop(below + lights.sample(pixel.uv).rgb() + halo.sample(pixel.uv).rgb() * 0.45)
+      veiled = veils.over(veil.sample(pixel.uv), below)
+      glow.develop(veiled + lights.sample(pixel.uv).rgb() + halo.sample(pixel.uv).rgb() * 0.45)
     })
   })
 }

@@ -13,7 +13,7 @@ pub var tricks = Tricks {}
 var progress = 0.0
 
 fn warmed_up() -> Migration {
-  var fresh = Migration()
+  var fresh = Migration(has_weather: true)
   for _ in 0..opening_tick { fresh.step(Tricks {}) }
   fresh
 }

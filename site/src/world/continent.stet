@@ -7,7 +7,7 @@ import shading { Vec2, mix, noise, saturate, smoothstep, vec2 }
 pub const size: F32 = 1500
 
 // A bird that lands south of this line has arrived.
-pub const winter_line: F32 = 1170
+pub const winter_line: F32 = 1120
 
 // A line with a thickness. The land, its waters and its ranges are each a few of these, roughened.
 data Stretch { from: Vec2, to: Vec2, radius: F32 }

@@ -4,8 +4,9 @@ import ./calls { Caller, Chorus }
 import ./clock
 import ./stops
 import ./trails { Stroke, Trails }
-import ./traveler { Fate, Traveler }
+import ./traveler { Fate, Scene, Traveler }
 import ./tricks { Tricks }
+import ./weather { Weather }
 
 pub const flock_size = 80
 
@@ -16,6 +17,7 @@ pub data Tally { fledged: Int = 0, arrived: Int = 0, stayed: Int = 0, drowned: I
 
 // `endings` has only those of the last two days.
 pub type Migration {
+  pub weather: Weather,
   pub readonly tick: Int = 0,
   pub readonly travelers: List<Traveler> = [],
   pub readonly endings: List<Ending> = [],
@@ -23,15 +25,18 @@ pub type Migration {
   pub readonly tally: Tally = Tally {},
 }
 
-pub fn Migration.new() -> Migration { Migration {} }
+pub fn Migration.new(has_weather: Bool = false) -> Migration {
+  Migration { weather: Weather(has_weather) }
+}
 
 pub fn Migration.step(edit self, tricks: Tricks) {
   if clock.time_of_day(@tick) == 0 { @begin_day() }
+  @weather.step(@tick)
 
-  chorus = @chorus()
+  scene = Scene { tick: @tick, tricks, weather: @weather, chorus: @chorus() }
   var finished = List<Int>()
   for edit traveler in @travelers {
-    fate = traveler.step(@tick, tricks, chorus) else continue
+    fate = traveler.step(scene) else continue
     finished.push(traveler.id)
     @endings.push(Ending { at: traveler.at(), fate, tick: @tick })
     @tally.count(fate)

@@ -1,3 +1,4 @@
+import shading { vec2 }
 import ./tricks { Magnet }
 
 fn run_until(edit migration: Migration, day: Int, time: Int, tricks: Tricks = Tricks {}) {
@@ -81,4 +82,30 @@ test "listening to one another keeps a flock closer than its leanings would" {
   headings = migration.travelers.sum(one => Int(one.bird.heading).abs())
   alone = migration.travelers.sum(one => Int(one.bird.wish(none) else 0).abs())
   expect alone / 2 < headings < alone * 85 / 100
+}
+
+test "a flock under haze is safe from a false sunset" {
+  var tricked = Migration()
+  tricked.weather.paint(:haze, stops.nesting_grounds[0].at + vec2(-20, 0))
+  var left_alone = copy tricked
+  run_until(edit tricked, 1, 0, tricks: Tricks { sunset: 60 })
+  run_until(edit left_alone, 1, 0)
+  expect tricked == left_alone
+}
+
+test "a magnet under haze splits a flock, by which compass each bird trusts more" {
+  var migration = Migration()
+  nest = stops.nesting_grounds[0].at
+  migration.weather.paint(:haze, nest + vec2(-20, 0))
+  run_until(edit migration, 0, 80, tricks: Tricks { magnet: Magnet { at: nest, turn: 80 } })
+  run_until(edit migration, 0, 160)
+  expect migration.travelers.count(one => one.bird.heading > 150) > 20
+  expect migration.travelers.count(one => one.bird.heading < -150) > 20
+}
+
+test "in ordinary weather, most birds still arrive" {
+  var migration = Migration(has_weather: true)
+  run_until(edit migration, 30, 0)
+  tally = migration.tally
+  expect tally.arrived > 1700 and (tally.drowned + tally.stayed) * 20 < tally.arrived
 }

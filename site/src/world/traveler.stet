@@ -5,18 +5,22 @@ import ../rules/angle { Angle }
 import ../rules/bird { Bird, Surroundings }
 import ../rules/body { Place, mile }
 import ../rules/mind { Mind, Trust }
-import ../rules/senses { Conditions, Sky }
+import ../rules/senses { Sky }
 import ./calls { Chorus }
 import ./clock
 import ./continent
 import ./stops
 import ./trails { Steering, Stroke }
 import ./tricks { Tricks }
+import ./weather { Weather }
 
 // A bird that's still on its way after this many days spends the winter where it is.
 const season_days = 14
 
 pub type Fate = arrived | stayed | drowned
+
+// What all the birds share in one tick.
+pub data Scene { tick: Int, tricks: Tricks, weather: read Weather, chorus: Chorus }
 
 // A flock is known by the day that it set out. `was_at` is where the bird was a tick ago, and
 // `trail_end` is where its last stroke ended.
@@ -69,10 +73,10 @@ pub fn Traveler.seen_at(self, progress: F32) -> Vec2 { @was_at.mix(@at(), progre
 pub fn Traveler.is_flying(self) -> Bool { @bird.body.is_flying }
 
 // Returns the bird's fate, if its journey ends with this tick.
-pub fn Traveler.step(edit self, tick: Int, tricks: Tricks, chorus: Chorus) -> Fate? {
+pub fn Traveler.step(edit self, scene: Scene) -> Fate? {
   was_flying = @is_flying()
   @was_at = @at()
-  @bird.step(@surroundings(tick, tricks, chorus))
+  @bird.step(@surroundings(scene))
   if @is_flying() { return none }
 
   if was_flying {
@@ -81,7 +85,7 @@ pub fn Traveler.step(edit self, tick: Int, tricks: Tricks, chorus: Chorus) -> Fa
     @food = stops.food_at(@at())
   }
 
-  if clock.day_of(tick) - @flock >= season_days { Fate.stayed } else { none }
+  if clock.day_of(scene.tick) - @flock >= season_days { Fate.stayed } else { none }
 }
 
 // The way that the bird has come since it was last asked, if it has moved.
@@ -91,15 +95,15 @@ pub fn Traveler.next_stroke(edit self, tick: Int) -> Stroke? {
   Stroke { from, to: @was_at, time: F32(tick), steering: Steering.of(@bird, tick - 1) }
 }
 
-fn Traveler.surroundings(self, tick: Int, tricks: Tricks, chorus: Chorus) -> Surroundings {
-  phase = clock.phase_of(tick)
+fn Traveler.surroundings(self, scene: Scene) -> Surroundings {
+  phase = clock.phase_of(scene.tick)
 
   // A flock streams away over the first second of the night, and stragglers wait for the next.
-  since_nightfall = clock.time_of_day(tick) - clock.night_begins
+  since_nightfall = clock.time_of_day(scene.tick) - clock.night_begins
   Surroundings {
-    sky: @sky(tick, tricks),
-    conditions: Conditions { phase },
-    calls: chorus.heard_by(@id, @at()),
+    sky: @sky(scene.tick, scene.tricks),
+    conditions: scene.weather.conditions(@at(), phase),
+    calls: scene.chorus.heard_by(@id, @at()),
     food: @food,
     is_time_to_leave: quirk(@id, 6) * 10 <= F32(since_nightfall) < 30,
     landfall: if @bird.seeks_land(phase) { @landfall() } else { none },

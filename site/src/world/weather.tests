@@ -1,0 +1,43 @@
+test "painted weather covers the place at once, and only with its own kind" (
+  kind: Kind,
+  x: u16,
+  y: u16,
+) {
+  var weather = Weather(false)
+  at = vec2(F32(x % 1500), F32(y % 1500))
+  weather.paint(kind, at)
+  expect weather.conditions(at, :dusk) == Conditions {
+    phase: :dusk,
+    has_haze: kind == :haze,
+    has_cloud: kind == :cloud,
+    has_aurora: kind == :aurora,
+  }
+
+  expect weather.conditions(at + vec2(160, 0), :dusk) == Conditions { phase: :dusk }
+}
+
+test "a patch drifts east, and has cleared in three days" {
+  var weather = Weather(false)
+  weather.paint(:cloud, vec2(500, 500))
+  for tick in 0..200 { weather.step(tick) }
+  expect 560 < weather.patches[0].at.x < 580
+  for tick in 200..600 { weather.step(tick) }
+  expect weather.patches.is_empty()
+}
+
+test "scribbling can't pile up patches without limit" {
+  var weather = Weather(false)
+  for _ in 0..100 { weather.paint(:haze, vec2(500, 500)) }
+  expect weather.patches.size == 1
+  for k in 0..100 { weather.paint(:haze, vec2(F32(k) * 50, 0)) }
+  expect weather.patches.size == 60
+}
+
+test "changeable weather has every kind, until it's turned off" {
+  var weather = Weather(true)
+  for tick in 0..5000 { weather.step(tick) }
+  for kind in Kind.all { expect weather.patches.any(patch => patch.kind == kind) }
+  weather.set_changeable(false)
+  for tick in 0..500 { weather.step(tick) }
+  expect weather.patches.is_empty()
+}
