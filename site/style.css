@@ -1,11 +1,62 @@
 @import "stet/look";
-@palette { color: #e9a45b; gray: cool }
+@palette { color: #9db4ff; gray: cool }
+
+:root {
+  --font-size: 14px;
+  --font-heading: "Iowan Old Style", "Palatino Linotype", Palatino, Georgia, serif;
+  --line: #9db4ff24;
+  --dim: #9ca8c6;
+}
+
+/* These match site/src/draw/inks.stet. */
+.cue-sunset { --ink: #ffb35c }
+.cue-stars { --ink: #97a4ff }
+.cue-field { --ink: #4fe0a6 }
 
 html, body { height: 100%; margin: 0; overflow: hidden; background: #040712; }
-main { position: fixed; inset: 0; display: grid; background: none; }
-canvas { position: fixed; inset: 0; z-index: -1; width: 100%; height: 100%; }
+#screen { position: fixed; inset: 0; z-index: -1; width: 100%; height: 100%; }
 .no-gpu { position: fixed; inset: 45% auto auto 50%; translate: -50%; z-index: 1; }
 
+/* A wide window has a panel on each side of the map. */
+main {
+  position: fixed;
+  inset: 0;
+  display: grid;
+  grid-template: "left stage right" minmax(0, 1fr) "left tools right" auto / 20rem minmax(0, 1fr) 19rem;
+  color: #e4e9f7;
+  background: none;
+}
+.panels { display: contents; }
+.panel { display: flex; flex-direction: column; gap: 1rem; padding: 1.1rem 1.4rem; overflow-y: auto; scrollbar-width: thin; }
+.panel > * { flex: none; }
+.left { grid-area: left; background: linear-gradient(to right, #040712b0, #04071200); }
+.right { grid-area: right; background: linear-gradient(to left, #040712b0, #04071200); }
+
+h1 { margin: 0; font-size: 1.75rem; font-weight: 500; letter-spacing: 0.01em; }
+.panel p { margin: 0.25rem 0 0; color: var(--dim); }
+.panel button, .tools button { background: #0b1226b0; border-color: var(--line); }
+.panel button:hover, .tools button:hover { background: #1b2750; }
+
 /* The map is the largest square that fits on the stage. */
-.stage { container-type: size; display: grid; place-items: center; }
-#map { position: relative; width: 100cqmin; height: 100cqmin; }
+.stage { grid-area: stage; container-type: size; display: grid; place-items: center; }
+#map { position: relative; width: 100cqmin; height: 100cqmin; touch-action: none; user-select: none; cursor: crosshair; }
+#map.using-magnet { cursor: grab; }
+#map.using-magnet:active { cursor: grabbing; }
+.tools { grid-area: tools; justify-self: center; margin-bottom: 0.75rem; background: #0b1226b0; }
+.tools button[aria-pressed="true"] { background: #2b3a73; color: white; }
+
+.tricks { display: grid; gap: 0.55rem; }
+.slider { display: grid; grid-template-columns: 1fr auto; color: var(--ink); --primary-text: var(--ink); }
+.slider input { grid-column: 1 / -1; width: 100%; height: 1.25rem; min-height: 0; margin: 0; --primary: var(--ink); }
+
+/* A narrower window has both panels in one column, and a tall one has them under the map. */
+@media (width < 1150px) {
+  main { grid-template: "panels stage" minmax(0, 1fr) "panels tools" auto / 20rem minmax(0, 1fr); }
+  .panels { display: block; grid-area: panels; overflow-y: auto; scrollbar-width: thin; background: #040712a0; }
+  .panel { overflow: visible; background: none; }
+}
+@media (width < 1150px) and (orientation: portrait) {
+  main { grid-template: "stage" min(100vw, 60dvh) "tools" auto "panels" minmax(0, 1fr) / minmax(0, 1fr); }
+  .panels { display: grid; grid-template-columns: repeat(auto-fit, minmax(19rem, 1fr)); border-top: 1px solid var(--line); }
+  .panel { grid-area: auto; }
+}

@@ -1,9 +1,23 @@
-// The page. The canvas fills the window, and everything else lies over it.
+// The page. The map's canvas fills the window, and everything else lies over it.
+import widgets/tooltips { Tooltips }
+import ./page/map { Stage, Toolbar }
 import ./page/screen { Screen }
+import ./page/tricks_panel { TricksPanel }
 
 view Page() {
   <main class="dark">
     <Screen/>
-    <div class="stage"><div id="map"></div></div>
+    <div class="panels">
+      <div class="panel left">
+        <header>
+          <h1>"Three Compasses"</h1>
+          <p>"Songbirds fly south by night. Fool one of their compasses at dusk, and watch."</p>
+        </header>
+        <TricksPanel/>
+      </div>
+    </div>
+    <Stage/>
+    <Toolbar/>
+    <Tooltips/>
   </main>
 }

@@ -1,9 +1,7 @@
 import shading { Vec2, vec2 }
 import test_tabs { BrowserTab, TestColor, css, open_blank_tab, open_tab, wait }
 import ./page/state
-import ./world/migration { Migration }
 import ./world/stops
-import ./world/tricks { Tricks }
 import ./world/weather { Kind, Weather }
 
 with test_tabs
@@ -11,7 +9,7 @@ with test_tabs
 fn open_world() -> BrowserTab {
   tab = open_blank_tab()
   tab.add_gpu()
-  tab.resize(1000, 640)
+  tab.resize(1200, 560)
   tab.visit("/")
   wait(50ms)
   tab
@@ -28,7 +26,7 @@ fn skip(tab: BrowserTab, time: Duration) {
 // The color at a place on the map, in miles.
 fn map_color(tab: BrowserTab, x: F64, y: F64) -> TestColor {
   map = tab.bounding_box(css("#map"))
-  tab.color_at(css("canvas"), map.x + x / 1500.0 * map.width, map.y + y / 1500.0 * map.height)
+  tab.color_at(css("#screen"), map.x + x / 1500.0 * map.width, map.y + y / 1500.0 * map.height)
 }
 
 test "the desert, the forest and the sea are where the map has them" {
@@ -46,13 +44,6 @@ test "a browser with no GPU is told so" {
   expect tab.is_visible("This page needs WebGPU.")
 }
 
-// The same world as the page's, which lets a test know where to look.
-fn world_at(tick: Int) -> Migration {
-  var world = Migration(has_weather: true)
-  for _ in 0..tick { world.step(Tricks {}) }
-  world
-}
-
 fn color_of(tab: BrowserTab, at: Vec2) -> TestColor { map_color(tab, F64(at.x), F64(at.y)) }
 
 fn brightness(color: TestColor) -> Int { color.r + color.g + color.b }
@@ -60,7 +51,7 @@ fn brightness(color: TestColor) -> Int { color.r + color.g + color.b }
 test "birds are bright where they are, and leave a blue-green trail back to their roost" {
   set_time_limit(3m)
   tab = open_world()
-  world = world_at(state.opening_tick)
+  world = state.opening_world()
   for one in world.travelers.filter(one => one.id % 40 == 0) {
     expect brightness(color_of(tab, one.was_at)) > 250
   }
@@ -73,7 +64,7 @@ test "birds are bright where they are, and leave a blue-green trail back to thei
 test "haze is golden, cloud is pale blue and an aurora is green" {
   set_time_limit(3m)
   tab = open_world()
-  weather = world_at(state.opening_tick).weather
+  weather = state.opening_world().weather
   (haze, cloud, aurora) =
     (tint(tab, weather, :haze), tint(tab, weather, :cloud), tint(tab, weather, :aurora))
   expect haze.r > 35 and haze.r > haze.b - 10
@@ -91,4 +82,53 @@ fn tint(tab: BrowserTab, weather: Weather, kind: Kind) -> TestColor {
     g: colors.sum(c => c.g) / 8,
     b: colors.sum(c => c.b) / 8,
   }
+}
+
+fn point_at(tab: BrowserTab, at: Vec2) {
+  map = tab.bounding_box(css("#map"))
+  tab.point_at(css("#map"), F64(at.x) / 1500.0 * map.width, F64(at.y) / 1500.0 * map.height)
+}
+
+fn drag(tab: BrowserTab, from: Vec2, to: Vec2) {
+  point_at(tab, from)
+  tab.pointer_down()
+  point_at(tab, to)
+  tab.pointer_up()
+}
+
+fn is_red(color: TestColor) -> Bool { color.r > 120 and color.r > color.g + 50 }
+
+test "the magnet can be dragged, turned and removed, and cloud can be painted" {
+  set_time_limit(3m)
+  tab = open_world()
+  tab.set_gpu_drawing(false)
+  (sea, red_end) = (vec2(1400, 1000), vec2(22, 0))
+  drag(tab, vec2(630, 600), sea)
+  skip(tab, 0s)
+  expect is_red(color_of(tab, sea + red_end)) and not is_red(color_of(tab, sea - red_end))
+
+  tab.type("Turn the magnet", "-90")
+  skip(tab, 0s)
+  expect is_red(color_of(tab, sea - red_end)) and not is_red(color_of(tab, sea + red_end))
+
+  tab.click("Remove tricks")
+  skip(tab, 0s)
+  clear = color_of(tab, sea - red_end)
+  expect clear.r < 20
+
+  tab.click("Cloud")
+  drag(tab, sea, sea)
+  skip(tab, 0s)
+  expect brightness(color_of(tab, sea - red_end)) > brightness(clear) + 60
+}
+
+test "the sliders show their tricks, until those are removed" {
+  tab = open_tab("/")
+  tab.type("Slide the sunset", "-40")
+  tab.type("Rotate the stars", "75")
+  expect tab.texts(css(".slider .number")) == ["−40°", "+75°", "+90°"]
+
+  tab.click("Remove tricks")
+  expect tab.texts(css(".slider .number")) == ["0°", "0°", "+90°"]
+  expect tab.is_disabled("Remove tricks")
 }

@@ -4,13 +4,16 @@ import browser
 import gpu
 import graphics { Frame, Texture }
 import shading { Camera2d, black, transparent }
+import ../rules/angle
 import ../world/migration { Migration }
 import ../world/trails { Stroke, Trails }
+import ../world/tricks { Tricks }
 import ./chart
 import ./flights
 import ./glow
 import ./layout { Layout }
 import ./light { Light }
+import ./magnet
 import ./veils
 
 type Survey { camera: Camera2d, texture: Texture }
@@ -25,11 +28,12 @@ pub fn Painter.draw(
   canvas: HTMLCanvasElement,
   layout: Layout,
   world: Migration,
+  tricks: Tricks,
   time: F32,
 ) {
   var frame = Frame.new(canvas)
   camera = layout.map_camera()
-  light = Light.at(time, 0)
+  light = Light.at(time, angle.degrees(tricks.sunset))
   pixel_miles = camera.size.y / F32(frame.height)
   ground = @ground(camera, frame)
   @send_trails(world.trails)
@@ -47,13 +51,16 @@ pub fn Painter.draw(
   })
 
   veil = veils.render(edit frame, camera, world.weather.patches, light)
+  placed = tricks.magnet
   halo = glow.blur(edit frame, lights)
   frame.render_to_screen(black, (edit pass) => {
     pass.camera = camera
     pass.fill(pixel => {
-      below = chart.color_at(pixel.position_2d(), ground.sample(pixel.uv), light, pixel_miles)
-      veiled = veils.over(veil.sample(pixel.uv), below)
-      glow.develop(veiled + lights.sample(pixel.uv).rgb() + halo.sample(pixel.uv).rgb() * 0.45)
+      at = pixel.position_2d()
+      var below = chart.color_at(at, ground.sample(pixel.uv), light, pixel_miles)
+      below = veils.over(veil.sample(pixel.uv), below)
+      if placed is some(bar) { below = magnet.over(below, bar, at, time, pixel_miles) }
+      glow.develop(below + lights.sample(pixel.uv).rgb() + halo.sample(pixel.uv).rgb() * 0.45)
     })
   })
 }

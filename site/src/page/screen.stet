@@ -27,20 +27,18 @@ task find_gpu {
 task animate {
   run while @has_gpu == true and @canvas is some(target)
 
-  var painter = Painter(), last_frame = await Window.next_frame()
+  var painter = Painter()
   loop {
-    now = await Window.next_frame()
-
-    // A hidden tab gets no frames, so the gap is limited.
-    state.advance(min(now - last_frame, 250.0) / 1000.0)
-    last_frame = now
+    _ = await Window.next_frame()
     graphics.resize_to_display(target)
-    if measure() is some(layout) { painter.draw(target, layout, state.world, state.time()) }
+    if measure() is some(layout) {
+      painter.draw(target, layout, state.world, state.tricks, state.time())
+    }
   }
 }
 
 fn measure() -> Layout? {
-  whole = try page.rect("canvas")
+  whole = try page.rect("#screen")
   Layout { window: vec2(F32(whole.width), F32(whole.height)), map: try square("#map") }
 }
 
@@ -53,6 +51,7 @@ fn square(selector: Str) -> Square? {
 
 pub view Screen() {
   <canvas
+    id="screen"
     role="img"
     aria-label="A continent at night, crossed by the glowing trails of birds flying south."
     on.mount={@canvas = element}

@@ -1,29 +1,66 @@
-// The world that the page shows, and how it's moved on.
+// The world that the page shows, and everything that the viewer can do to it.
+import shading { Vec2, vec2 }
 import ../world/clock
 import ../world/migration { Migration }
-import ../world/tricks { Tricks }
+import ../world/tricks { Magnet, Tricks, farthest_slide }
+import ../world/weather { Kind }
 
-// The page opens in the middle of the seventh night, when there are flocks all the way south.
-pub const opening_tick = 6 * clock.ticks_per_day + 135
+// The page opens late in the seventh night, when there are flocks all the way south, and one of
+// them has spent the dusk on top of the magnet.
+pub const opening_tick = 6 * clock.ticks_per_day + 150
+pub const opening_tricks = Tricks { magnet: Magnet { at: vec2(630, 600), turn: 90 } }
 
-pub var world = warmed_up()
-pub var tricks = Tricks {}
+pub var world = opening_world()
+pub var tricks = opening_tricks
+
+// The magnet keeps its turn while it's off the map.
+pub var magnet_turn = 90
 
 // The part of the next tick that has gone by.
 var progress = 0.0
 
-fn warmed_up() -> Migration {
+pub fn opening_world() -> Migration {
   var fresh = Migration(has_weather: true)
-  for _ in 0..opening_tick { fresh.step(Tricks {}) }
+  for _ in 0..opening_tick { fresh.step(opening_tricks) }
   fresh
 }
 
+// ## Time
+
 pub fn time() -> F32 { F32(F64(@world.tick) + @progress) }
 
-pub fn advance(seconds: F64) {
-  @progress += seconds * clock.ticks_per_second
-  while @progress >= 1.0 {
-    @world.step(@tricks)
-    @progress -= 1.0
+task run {
+  var last_frame = await Window.next_frame()
+  loop {
+    now = await Window.next_frame()
+
+    // A hidden tab gets no frames, so the gap is limited.
+    @progress += min(now - last_frame, 250.0) / 1000.0 * clock.ticks_per_second
+    last_frame = now
+    while @progress >= 1.0 {
+      @world.step(@tricks)
+      @progress -= 1.0
+    }
   }
 }
+
+// ## Tricks and weather
+
+pub fn slide_sunset(degrees: Int) {
+  @tricks.sunset = degrees.clamp(-farthest_slide, farthest_slide)
+}
+
+pub fn turn_stars(degrees: Int) { @tricks.stars = degrees }
+
+pub fn move_magnet(at: Vec2) { @tricks.magnet = Magnet { at, turn: @magnet_turn } }
+
+pub fn turn_magnet(degrees: Int) {
+  @magnet_turn = degrees
+  if @tricks.magnet is some(magnet) { move_magnet(magnet.at) }
+}
+
+pub fn remove_tricks() { @tricks = Tricks {} }
+
+pub fn paint(kind: Kind, at: Vec2) { @world.weather.paint(kind, at) }
+
+pub fn set_changeable_weather(is_on: Bool) { @world.weather.set_changeable(is_on) }

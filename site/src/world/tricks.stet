@@ -5,7 +5,7 @@ import ../rules/angle
 import ../rules/senses { Sky }
 
 // The magnet does nothing beyond this many miles.
-pub const magnet_reach: F32 = 140
+pub const magnet_reach: F32 = 90
 
 // The sunset can be slid this many degrees either way along the horizon.
 pub const farthest_slide = 90

@@ -1,0 +1,62 @@
+// The controls for the three tricks.
+import icons { Icon }
+import ../rules/senses { Cue }
+import ../world/tricks { Tricks, farthest_slide }
+import ./state
+import ./words
+
+pub view TricksPanel() {
+  <section class="tricks" aria-label="Tricks">
+    <Slider
+      cue={:sunset}
+      label="Slide the sunset"
+      degrees={state.tricks.sunset}
+      most={farthest_slide}
+      on.turn={state.slide_sunset(value)}
+    />
+    <Slider
+      cue={:stars}
+      label="Rotate the stars"
+      degrees={state.tricks.stars}
+      most={180}
+      on.turn={state.turn_stars(value)}
+    />
+    <Slider
+      cue={:field}
+      label="Turn the magnet"
+      degrees={state.magnet_turn}
+      most={180}
+      on.turn={state.turn_magnet(value)}
+    />
+    <div class="row">
+      <button class="small" disabled={state.tricks == Tricks {}} on.click={state.remove_tricks()}>
+        <Icon name={icons.undo_2}/>
+        "Remove tricks"
+      </button>
+      <label class="end" data-tip="Turn it off to clear the sky">
+        <input
+          type="checkbox"
+          role="switch"
+          checked={state.world.weather.is_changeable}
+          on.change={state.set_changeable_weather(checked)}
+        />
+        "Weather"
+      </label>
+    </div>
+  </section>
+}
+
+view Slider(cue: Cue, label: Str, degrees: Int, most: Int, on.turn: Int) {
+  <div class="slider cue-{cue.name}">
+    <span aria-hidden="true">{label}</span>
+    <span class="number" aria-hidden="true">{words.signed(degrees)}</span>
+    <input
+      type="range"
+      aria-label={label}
+      min={-most}
+      max={most}
+      value={degrees}
+      on.input={on.turn(value)}
+    />
+  </div>
+}
