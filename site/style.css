@@ -49,6 +49,25 @@ h1 { margin: 0; font-size: 1.75rem; font-weight: 500; letter-spacing: 0.01em; }
 .slider { display: grid; grid-template-columns: 1fr auto; color: var(--ink); --primary-text: var(--ink); }
 .slider input { grid-column: 1 / -1; width: 100%; height: 1.25rem; min-height: 0; margin: 0; --primary: var(--ink); }
 
+h2 { margin: 0; font-size: 1.2rem; font-weight: 500; }
+.clock .segmented { background: #0b1226b0; }
+.panel .segmented button[aria-pressed="true"] { background: #2b3a73; color: white; }
+
+/* The stops of this gradient are the phases in site/src/world/clock.stet. */
+.hours {
+  position: relative;
+  height: 6px;
+  margin: 0.7rem 0 0.5rem;
+  border-radius: 3px;
+  background: linear-gradient(to right, #7fa6c4 16%, #ffb35c 23%, #d9583b 37%, #232b6b 43% 82%, #b9719b 90%, #7fa6c4);
+}
+.now { position: absolute; top: -4px; width: 4px; height: 14px; margin-left: -2px; border-radius: 2px; background: white; box-shadow: 0 0 6px white; }
+
+.tally { display: flex; justify-content: space-between; margin: 0; padding-top: 0.8rem; border-top: 1px solid var(--line); }
+.tally div { display: flex; flex-direction: column-reverse; }
+.tally dt { font-size: 0.75rem; font-weight: 400; color: var(--dim); }
+.tally dd { margin: 0; font-size: 1.1rem; text-align: left; }
+
 /* A narrower window has both panels in one column, and a tall one has them under the map. */
 @media (width < 1150px) {
   main { grid-template: "panels stage" minmax(0, 1fr) "panels tools" auto / 20rem minmax(0, 1fr); }

@@ -1,7 +1,9 @@
 // The page. The map's canvas fills the window, and everything else lies over it.
 import widgets/tooltips { Tooltips }
+import ./page/clock_panel { ClockPanel }
 import ./page/map { Stage, Toolbar }
 import ./page/screen { Screen }
+import ./page/tally_panel { TallyPanel }
 import ./page/tricks_panel { TricksPanel }
 
 view Page() {
@@ -14,6 +16,10 @@ view Page() {
           <p>"Songbirds fly south by night. Fool one of their compasses at dusk, and watch."</p>
         </header>
         <TricksPanel/>
+      </div>
+      <div class="panel right">
+        <ClockPanel/>
+        <TallyPanel/>
       </div>
     </div>
     <Stage/>

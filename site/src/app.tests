@@ -1,17 +1,20 @@
+// What the GPU draws. The page's text and controls are tested in panels.tests.
 import shading { Vec2, vec2 }
-import test_tabs { BrowserTab, TestColor, css, open_blank_tab, open_tab, wait }
-import ./page/state
+import test_tabs { BrowserTab, TestColor, css, open_blank_tab, wait }
+import ./helpers { drag, world_after }
 import ./world/stops
 import ./world/weather { Kind, Weather }
 
 with test_tabs
 
+// A frame takes over a second on a test's GPU, so there's just one for each tick.
 fn open_world() -> BrowserTab {
   tab = open_blank_tab()
   tab.add_gpu()
   tab.resize(1200, 560)
+  tab.set_frame_rate(10)
   tab.visit("/")
-  wait(50ms)
+  wait(200ms)
   tab
 }
 
@@ -20,7 +23,7 @@ fn skip(tab: BrowserTab, time: Duration) {
   tab.set_gpu_drawing(false)
   wait(time)
   tab.set_gpu_drawing(true)
-  wait(34ms)
+  wait(100ms)
 }
 
 // The color at a place on the map, in miles.
@@ -29,19 +32,18 @@ fn map_color(tab: BrowserTab, x: F64, y: F64) -> TestColor {
   tab.color_at(css("#screen"), map.x + x / 1500.0 * map.width, map.y + y / 1500.0 * map.height)
 }
 
-test "the desert, the forest and the sea are where the map has them" {
-  set_time_limit(3m)
+test "the desert, the forest and the sea are in their places, and arrivals glow gold" {
+  set_time_limit(12m)
   tab = open_world()
-  skip(tab, 8s)  // It's now day.
+  skip(tab, 6500ms)  // It's now day.
   (desert, forest, gulf) =
     (map_color(tab, 680.0, 840.0), map_color(tab, 750.0, 1330.0), map_color(tab, 1040.0, 850.0))
   expect desert.r > forest.r + 10 and forest.g > forest.r + 10
   expect gulf.b > gulf.g > gulf.r and gulf.r < desert.r - 20
-}
 
-test "a browser with no GPU is told so" {
-  tab = open_tab("/")
-  expect tab.is_visible("This page needs WebGPU.")
+  arrival = world_after(66).endings.last() else panic("some birds arrived this morning")
+  ember = color_of(tab, arrival.at)
+  expect arrival.fate == :arrived and ember.r > 150 and ember.r > ember.b + 20
 }
 
 fn color_of(tab: BrowserTab, at: Vec2) -> TestColor { map_color(tab, F64(at.x), F64(at.y)) }
@@ -49,9 +51,9 @@ fn color_of(tab: BrowserTab, at: Vec2) -> TestColor { map_color(tab, F64(at.x), 
 fn brightness(color: TestColor) -> Int { color.r + color.g + color.b }
 
 test "birds are bright where they are, and leave a blue-green trail back to their roost" {
-  set_time_limit(3m)
+  set_time_limit(12m)
   tab = open_world()
-  world = state.opening_world()
+  world = world_after(1)
   for one in world.travelers.filter(one => one.id % 40 == 0) {
     expect brightness(color_of(tab, one.was_at)) > 250
   }
@@ -62,9 +64,9 @@ test "birds are bright where they are, and leave a blue-green trail back to thei
 }
 
 test "haze is golden, cloud is pale blue and an aurora is green" {
-  set_time_limit(3m)
+  set_time_limit(12m)
   tab = open_world()
-  weather = state.opening_world().weather
+  weather = world_after(1).weather
   (haze, cloud, aurora) =
     (tint(tab, weather, :haze), tint(tab, weather, :cloud), tint(tab, weather, :aurora))
   expect haze.r > 35 and haze.r > haze.b - 10
@@ -84,22 +86,10 @@ fn tint(tab: BrowserTab, weather: Weather, kind: Kind) -> TestColor {
   }
 }
 
-fn point_at(tab: BrowserTab, at: Vec2) {
-  map = tab.bounding_box(css("#map"))
-  tab.point_at(css("#map"), F64(at.x) / 1500.0 * map.width, F64(at.y) / 1500.0 * map.height)
-}
-
-fn drag(tab: BrowserTab, from: Vec2, to: Vec2) {
-  point_at(tab, from)
-  tab.pointer_down()
-  point_at(tab, to)
-  tab.pointer_up()
-}
-
 fn is_red(color: TestColor) -> Bool { color.r > 120 and color.r > color.g + 50 }
 
 test "the magnet can be dragged, turned and removed, and cloud can be painted" {
-  set_time_limit(3m)
+  set_time_limit(12m)
   tab = open_world()
   tab.set_gpu_drawing(false)
   (sea, red_end) = (vec2(1400, 1000), vec2(22, 0))
@@ -120,15 +110,4 @@ test "the magnet can be dragged, turned and removed, and cloud can be painted" {
   drag(tab, sea, sea)
   skip(tab, 0s)
   expect brightness(color_of(tab, sea - red_end)) > brightness(clear) + 60
-}
-
-test "the sliders show their tricks, until those are removed" {
-  tab = open_tab("/")
-  tab.type("Slide the sunset", "-40")
-  tab.type("Rotate the stars", "75")
-  expect tab.texts(css(".slider .number")) == ["−40°", "+75°", "+90°"]
-
-  tab.click("Remove tricks")
-  expect tab.texts(css(".slider .number")) == ["0°", "0°", "+90°"]
-  expect tab.is_disabled("Remove tricks")
 }

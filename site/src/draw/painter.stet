@@ -9,6 +9,7 @@ import ../world/migration { Migration }
 import ../world/trails { Stroke, Trails }
 import ../world/tricks { Tricks }
 import ./chart
+import ./endings
 import ./flights
 import ./glow
 import ./layout { Layout }
@@ -47,6 +48,7 @@ pub fn Painter.draw(
       time,
       pixel_miles,
     )
+    endings.draw(edit pass, world.endings, time, pixel_miles)
     flights.draw_birds(edit pass, gpu.Buffer.of(flights.marks(world, time)), pixel_miles)
   })
 

@@ -10,6 +10,18 @@ import ../world/weather { Kind }
 pub const opening_tick = 6 * clock.ticks_per_day + 150
 pub const opening_tricks = Tricks { magnet: Magnet { at: vec2(630, 600), turn: 90 } }
 
+pub table Pace | label: Str     | speed: F64 {
+  paused       | "Pause"        | 0.0
+  normal       | "Play"         | 1.0
+  fast         | "Fast forward" | 4.0
+}
+
+pub var pace: Pace = if Window.matches_media("(prefers-reduced-motion: reduce)") {
+  :paused
+} else {
+  :normal
+}
+
 pub var world = opening_world()
 pub var tricks = opening_tricks
 
@@ -29,13 +41,15 @@ pub fn opening_world() -> Migration {
 
 pub fn time() -> F32 { F32(F64(@world.tick) + @progress) }
 
+pub fn set_pace(chosen: Pace) { @pace = chosen }
+
 task run {
   var last_frame = await Window.next_frame()
   loop {
     now = await Window.next_frame()
 
     // A hidden tab gets no frames, so the gap is limited.
-    @progress += min(now - last_frame, 250.0) / 1000.0 * clock.ticks_per_second
+    @progress += min(now - last_frame, 250.0) / 1000.0 * clock.ticks_per_second * @pace.speed
     last_frame = now
     while @progress >= 1.0 {
       @world.step(@tricks)

@@ -1,0 +1,24 @@
+import shading { Vec2 }
+import test_tabs { BrowserTab, css }
+import ./page/state
+import ./world/migration { Migration }
+
+// The same world as the page's, some ticks after it opens, which lets a test know where to look.
+pub fn world_after(ticks: Int) -> Migration {
+  var world = state.opening_world()
+  for _ in 0..ticks { world.step(state.opening_tricks) }
+  world
+}
+
+fn point_at(tab: BrowserTab, at: Vec2) {
+  map = tab.bounding_box(css("#map"))
+  tab.point_at(css("#map"), F64(at.x) / 1500.0 * map.width, F64(at.y) / 1500.0 * map.height)
+}
+
+// Drags between two places on the map, in miles.
+pub fn drag(tab: BrowserTab, from: Vec2, to: Vec2) {
+  point_at(tab, from)
+  tab.pointer_down()
+  point_at(tab, to)
+  tab.pointer_up()
+}
