@@ -63,6 +63,19 @@ h2 { margin: 0; font-size: 1.2rem; font-weight: 500; }
 }
 .now { position: absolute; top: -4px; width: 4px; height: 14px; margin-left: -2px; border-radius: 2px; background: white; box-shadow: 0 0 6px white; }
 
+.bird { display: grid; gap: 0.75rem; padding-top: 0.9rem; border-top: 1px solid var(--line); }
+.bird h2 small { font: 0.8rem var(--font-sans); color: var(--dim); }
+.panel .story { min-height: 3lh; margin: -0.4rem 0 0; font: italic 1rem/1.3 var(--font-heading); color: #f1ecdf; }
+.gauge { display: grid; grid-template-columns: 1fr auto; align-items: baseline; row-gap: 0.2rem; font-variant-numeric: tabular-nums; }
+.gauge strong { font-weight: 500; color: var(--ink); }
+.gauge span { font-size: 0.8rem; color: var(--dim); }
+.gauge span:nth-of-type(odd) { text-align: right; }
+.gauge .large { font-weight: 600; color: #ff8092; }
+.gauge.unsensed :is(strong, .bar) { opacity: 0.45; }
+.fat { --ink: #f1ecdf; }
+.bar { grid-column: 1 / -1; height: 4px; border-radius: 2px; background: var(--line); }
+.bar div { height: 100%; border-radius: inherit; background: var(--ink); }
+
 .tally { display: flex; justify-content: space-between; margin: 0; padding-top: 0.8rem; border-top: 1px solid var(--line); }
 .tally div { display: flex; flex-direction: column-reverse; }
 .tally dt { font-size: 0.75rem; font-weight: 400; color: var(--dim); }

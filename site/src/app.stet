@@ -1,8 +1,10 @@
 // The page. The map's canvas fills the window, and everything else lies over it.
 import widgets/tooltips { Tooltips }
+import ./page/bird_panel { BirdPanel }
 import ./page/clock_panel { ClockPanel }
 import ./page/map { Stage, Toolbar }
 import ./page/screen { Screen }
+import ./page/state
 import ./page/tally_panel { TallyPanel }
 import ./page/tricks_panel { TricksPanel }
 
@@ -19,6 +21,7 @@ view Page() {
       </div>
       <div class="panel right">
         <ClockPanel/>
+        if state.report is some(report) { <BirdPanel report={report}/> }
         <TallyPanel/>
       </div>
     </div>

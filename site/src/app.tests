@@ -35,13 +35,13 @@ fn map_color(tab: BrowserTab, x: F64, y: F64) -> TestColor {
 test "the desert, the forest and the sea are in their places, and arrivals glow gold" {
   set_time_limit(12m)
   tab = open_world()
-  skip(tab, 6500ms)  // It's now day.
+  skip(tab, 5500ms)  // It's now day.
   (desert, forest, gulf) =
     (map_color(tab, 680.0, 840.0), map_color(tab, 750.0, 1330.0), map_color(tab, 1040.0, 850.0))
   expect desert.r > forest.r + 10 and forest.g > forest.r + 10
   expect gulf.b > gulf.g > gulf.r and gulf.r < desert.r - 20
 
-  arrival = world_after(66).endings.last() else panic("some birds arrived this morning")
+  arrival = world_after(56).endings.last() else panic("some birds arrived this morning")
   ember = color_of(tab, arrival.at)
   expect arrival.fate == :arrived and ember.r > 150 and ember.r > ember.b + 20
 }
@@ -92,7 +92,8 @@ test "the magnet can be dragged, turned and removed, and cloud can be painted" {
   set_time_limit(12m)
   tab = open_world()
   tab.set_gpu_drawing(false)
-  (sea, red_end) = (vec2(1400, 1000), vec2(22, 0))
+  (sea, red_end) = (vec2(1430, 1420), vec2(22, 0))
+  tab.type("Turn the magnet", "90")
   drag(tab, vec2(630, 600), sea)
   skip(tab, 0s)
   expect is_red(color_of(tab, sea + red_end)) and not is_red(color_of(tab, sea - red_end))

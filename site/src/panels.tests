@@ -1,6 +1,9 @@
 // The page's text and controls.
+import shading { vec2 }
 import test_tabs { BrowserTab, css, open_blank_tab, open_tab, wait }
-import ./helpers { world_after }
+import ./helpers { drag, world_after }
+import ./page/words
+import ./rules/angle
 
 with test_tabs
 
@@ -22,17 +25,17 @@ test "the sliders show their tricks, until those are removed" {
   tab = open_tab("/")
   tab.type("Slide the sunset", "-40")
   tab.type("Rotate the stars", "75")
-  expect tab.texts(css(".slider .number")) == ["−40°", "+75°", "+90°"]
+  expect tab.texts(css(".slider .number")) == ["−40°", "+75°", "+120°"]
 
   tab.click("Remove tricks")
-  expect tab.texts(css(".slider .number")) == ["0°", "0°", "+90°"]
+  expect tab.texts(css(".slider .number")) == ["0°", "0°", "+120°"]
   expect tab.is_disabled("Remove tricks")
 }
 
 test "the clock follows the day, at the pace that's chosen" {
   tab = open_panels()
   expect tab.texts(css(".clock h2")) == ["Day 7, night"]
-  wait(3s)
+  wait(2s)
   expect tab.texts(css(".clock h2")) == ["Day 7, dawn"]
 
   tab.click("Pause")
@@ -60,4 +63,52 @@ test "the tally accounts for all seven flocks" {
   expect tab.texts(css(".tally dt")) == ["On the way", "Arrived", "Gave up", "Lost at sea"]
   expect tab.texts(css(".tally dd"))
     == [on_the_way, tally.arrived, tally.stayed, tally.drowned].map(count => "{count}")
+}
+
+test "the page opens on a bird that the magnet has misled" {
+  tab = open_panels()
+  expect tab.has_text(css(".story"), "a false correction puts its south")
+  expect tab.count(css(".gauge.cue-field .large")) == 1
+}
+
+test "the panel gives the figures of the bird that's picked" {
+  tab = open_panels()
+  tab.click("Pause")
+  picked = world_after(1).travelers.max_by(one => one.at().x) else panic("there are birds")
+  tab.click("Follow")
+  drag(tab, picked.at(), picked.at())
+
+  (body, field) = (picked.bird.body, picked.bird.mind.compass(:field))
+  correction = words.signed(angle.to_degrees(field.correction))
+  expect tab.texts(css(".bird h2")) == ["Bird {picked.id + 1} fledged on day {picked.flock + 1}"]
+  expect tab.texts(css(".gauge.cue-field span"))
+    == ["sensed", "trust {field.trust / 10}%", "correction {correction}"]
+  expect tab.texts(css(".fat span")) == [
+    "{body.fat} units",
+    "{(body.fat + body.miles_flown).with_commas()} gained",
+    "{body.miles_flown.with_commas()} miles flown",
+  ]
+}
+
+test "a correction outlasts the trick that taught it, until the next dusk" {
+  tab = open_panels()
+  tab.click("Weather")
+  learned = tab.texts(css(".gauge.cue-field .large"))
+  tab.click("Remove tricks")
+  wait(7s)
+  expect tab.texts(css(".clock h2")) == ["Day 8, day"]
+  expect learned.size == 1 and tab.texts(css(".gauge.cue-field .large")) == learned
+
+  wait(5s)
+  expect tab.count(css(".gauge.cue-field .large")) == 0
+}
+
+test "when the followed bird arrives, the page takes up another" {
+  tab = open_panels()
+  tab.click("Follow")
+  drag(tab, vec2(820, 1400), vec2(820, 1400))
+  first = tab.texts(css(".bird h2"))
+  wait(9s)
+  next = tab.texts(css(".bird h2"))
+  expect next.size == 1 and next != first
 }

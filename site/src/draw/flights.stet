@@ -1,7 +1,7 @@
 // The birds and their trails, which are drawn as light.
 import gpu
 import graphics { RenderPass }
-import shading { Quad, Rgb, Vec2, abs, exp, sin, smoothstep, vec2 }
+import shading { Quad, Rgb, Vec2, abs, exp, rgb, sin, smoothstep, vec2 }
 import ../rules/angle
 import ../world/clock
 import ../world/migration { Migration }
@@ -11,8 +11,14 @@ import ./inks
 import ./light { heading }
 
 // `pixel` is the width of one pixel, in miles. Strokes have square ends, since round ones would
-// overlap and leave a bead of light at every joint.
-pub fn draw_trails(edit pass: RenderPass, strokes: gpu.Buffer<Stroke>, time: F32, pixel: F32) {
+// overlap and leave a bead of light at every joint. The followed bird's whole path stays bright.
+pub fn draw_trails(
+  edit pass: RenderPass,
+  strokes: gpu.Buffer<Stroke>,
+  followed: u32,
+  time: F32,
+  pixel: F32,
+) {
   half_width = max(1.5, pixel * 1.3)
   pass.draw_quads(
     strokes,
@@ -25,6 +31,10 @@ pub fn draw_trails(edit pass: RenderPass, strokes: gpu.Buffer<Stroke>, time: F32
     (fragment, stroke) => {
       age = max(time - stroke.time + (1 - fragment.uv.x) * trails.ticks_per_stroke, 0)
       profile = smoothstep(0.5, 0, abs(fragment.uv.y - 0.5))
+      if stroke.bird == followed {
+        return (inks.of(stroke.steering) + 0.5).with_alpha(profile * 0.7)
+      }
+
       inks.of(stroke.steering).with_alpha(profile * brightness(age) * 1.5 / half_width)
     },
   )
@@ -39,6 +49,7 @@ fn brightness(age: F32) -> F32 {
 // The part of each trail that's too new to have been recorded.
 pub fn trail_tips(migration: Migration, time: F32) -> List<Stroke> {
   migration.travelers.filter(one => one.is_flying()).map(one => Stroke {
+    bird: u32.wrap(one.id),
     from: one.trail_end,
     to: one.seen_at(time - F32(migration.tick)),
     time,
@@ -75,6 +86,20 @@ pub fn draw_birds(edit pass: RenderPass, marks: gpu.Buffer<Mark>, pixel: F32) {
       sweep = at.y + abs(at.x) * (0.5 + mark.flap * 0.35) - 0.1
       wings = exp(-sweep * sweep * 45) * smoothstep(1, 0.4, abs(at.x)) * mark.spread
       (mark.color + 0.25).with_alpha(max(body, wings * 0.7) * (0.45 + mark.spread * 0.4))
+    },
+  )
+}
+
+// The ring around the bird that's being followed.
+pub fn draw_ring(edit pass: RenderPass, at: Vec2, pixel: F32) {
+  radius = max(15, pixel * 6)
+  pass.draw_quads(
+    gpu.Buffer.of([at]),
+    :add,
+    center => Quad.square(center, radius + pixel * 2),
+    (fragment, center) => {
+      off_ring = abs((fragment.position_2d() - center).length() - radius)
+      rgb(1.6, 1.5, 1.2).with_alpha(smoothstep(max(pixel, 1.2) * 1.2, 0, off_ring))
     },
   )
 }

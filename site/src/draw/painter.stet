@@ -2,10 +2,11 @@
 // kept here, so losing the GPU loses nothing.
 import browser
 import gpu
-import graphics { Frame, Texture }
+import graphics { Frame, RenderPass, Texture }
 import shading { Camera2d, black, transparent }
 import ../rules/angle
 import ../world/migration { Migration }
+import ../world/report { Report }
 import ../world/trails { Stroke, Trails }
 import ../world/tricks { Tricks }
 import ./chart
@@ -19,41 +20,29 @@ import ./veils
 
 type Survey { camera: Camera2d, texture: Texture }
 
+// What one frame shows. `time` is in ticks, and is a little past the world's own.
+pub data Subject { world: read Migration, tricks: Tricks, followed: Report?, time: F32 }
+
 // `trails` has each day's strokes.
 pub type Painter { survey: Survey? = none, trails: Map<Int, gpu.Buffer<Stroke>> = Map() }
 
 pub fn Painter.new() -> Painter { Painter {} }
 
-pub fn Painter.draw(
-  edit self,
-  canvas: HTMLCanvasElement,
-  layout: Layout,
-  world: Migration,
-  tricks: Tricks,
-  time: F32,
-) {
+pub fn Painter.draw(edit self, canvas: HTMLCanvasElement, layout: Layout, subject: Subject) {
   var frame = Frame.new(canvas)
   camera = layout.map_camera()
-  light = Light.at(time, angle.degrees(tricks.sunset))
   pixel_miles = camera.size.y / F32(frame.height)
-  ground = @ground(camera, frame)
-  @send_trails(world.trails)
+  light = Light.at(subject.time, angle.degrees(subject.tricks.sunset))
+  placed = subject.tricks.magnet
 
+  @send_trails(subject.world.trails)
+  ground = @ground(camera, frame)
+  veil = veils.render(edit frame, camera, subject.world.weather.patches, light)
   lights = frame.render_to_texture(frame.width, frame.height, transparent, (edit pass) => {
     pass.camera = camera
-    for _, strokes in @trails { flights.draw_trails(edit pass, strokes, time, pixel_miles) }
-    flights.draw_trails(
-      edit pass,
-      gpu.Buffer.of(flights.trail_tips(world, time)),
-      time,
-      pixel_miles,
-    )
-    endings.draw(edit pass, world.endings, time, pixel_miles)
-    flights.draw_birds(edit pass, gpu.Buffer.of(flights.marks(world, time)), pixel_miles)
+    @draw_lights(edit pass, subject, pixel_miles)
   })
 
-  veil = veils.render(edit frame, camera, world.weather.patches, light)
-  placed = tricks.magnet
   halo = glow.blur(edit frame, lights)
   frame.render_to_screen(black, (edit pass) => {
     pass.camera = camera
@@ -61,10 +50,26 @@ pub fn Painter.draw(
       at = pixel.position_2d()
       var below = chart.color_at(at, ground.sample(pixel.uv), light, pixel_miles)
       below = veils.over(veil.sample(pixel.uv), below)
-      if placed is some(bar) { below = magnet.over(below, bar, at, time, pixel_miles) }
+      if placed is some(bar) { below = magnet.over(below, bar, at, light.time, pixel_miles) }
       glow.develop(below + lights.sample(pixel.uv).rgb() + halo.sample(pixel.uv).rgb() * 0.45)
     })
   })
+}
+
+fn Painter.draw_lights(self, edit pass: RenderPass, subject: Subject, pixel: F32) {
+  (world, time) = (subject.world, subject.time)
+  followed = u32.wrap(subject.followed?.traveler.id else -1)
+  for _, strokes in @trails {
+    flights.draw_trails(edit pass, strokes, followed, time, pixel)
+  }
+
+  tips = gpu.Buffer.of(flights.trail_tips(world, time))
+  flights.draw_trails(edit pass, tips, followed, time, pixel)
+  endings.draw(edit pass, world.endings, time, pixel)
+  flights.draw_birds(edit pass, gpu.Buffer.of(flights.marks(world, time)), pixel)
+  if subject.followed is some(report) {
+    flights.draw_ring(edit pass, report.traveler.seen_at(time - F32(world.tick)), pixel)
+  }
 }
 
 fn Painter.send_trails(edit self, record: Trails) {

@@ -9,6 +9,7 @@ table Tool | label: Str | tip: Str {
   haze     | "Haze"     | "Paint haze, which hides the sunset"
   cloud    | "Cloud"    | "Paint cloud, which hides the stars"
   aurora   | "Aurora"   | "Paint a magnetic storm, which drowns out the field"
+  follow   | "Follow"   | "Pick a bird, and see its compasses"
 }
 
 table icon_of(chosen: Tool) -> icons.Drawing {
@@ -16,6 +17,7 @@ table icon_of(chosen: Tool) -> icons.Drawing {
   :haze   => icons.haze
   :cloud  => icons.cloud
   :aurora => icons.activity
+  :follow => icons.binoculars
 }
 
 var tool = Tool.magnet
@@ -26,12 +28,17 @@ fn place_of(event: PointerEvent) -> Vec2 {
   vec2(F32(x.clamp(0.0, 1.0)), F32(y.clamp(0.0, 1.0))) * continent.size
 }
 
+// Whoever moves the magnet wants to see what it does, so the page follows the bird nearest to it.
 fn use_tool(at: Vec2) {
   match @tool {
-    :magnet => state.move_magnet(at)
+    :magnet => {
+      state.move_magnet(at)
+      state.follow_nearest(at)
+    }
     :haze => state.paint(:haze, at)
     :cloud => state.paint(:cloud, at)
     :aurora => state.paint(:aurora, at)
+    :follow => state.follow_nearest(at)
   }
 }
 

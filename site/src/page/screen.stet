@@ -5,7 +5,7 @@ import graphics
 import page
 import shading { vec2 }
 import ../draw/layout { Layout, Square }
-import ../draw/painter { Painter }
+import ../draw/painter { Painter, Subject }
 import ./state
 
 var canvas: HTMLCanvasElement? = none
@@ -31,9 +31,14 @@ task animate {
   loop {
     _ = await Window.next_frame()
     graphics.resize_to_display(target)
-    if measure() is some(layout) {
-      painter.draw(target, layout, state.world, state.tricks, state.time())
+    subject = Subject {
+      world: state.world,
+      tricks: state.tricks,
+      followed: state.report,
+      time: state.time(),
     }
+
+    if measure() is some(layout) { painter.draw(target, layout, subject) }
   }
 }
 

@@ -2,13 +2,14 @@
 import shading { Vec2, vec2 }
 import ../world/clock
 import ../world/migration { Migration }
+import ../world/report { Report }
 import ../world/tricks { Magnet, Tricks, farthest_slide }
 import ../world/weather { Kind }
 
 // The page opens late in the seventh night, when there are flocks all the way south, and one of
 // them has spent the dusk on top of the magnet.
-pub const opening_tick = 6 * clock.ticks_per_day + 150
-pub const opening_tricks = Tricks { magnet: Magnet { at: vec2(630, 600), turn: 90 } }
+const opening_tick = 6 * clock.ticks_per_day + 160
+pub const opening_tricks = Tricks { magnet: Magnet { at: vec2(630, 600), turn: 120 } }
 
 pub table Pace | label: Str     | speed: F64 {
   paused       | "Pause"        | 0.0
@@ -26,15 +27,43 @@ pub var world = opening_world()
 pub var tricks = opening_tricks
 
 // The magnet keeps its turn while it's off the map.
-pub var magnet_turn = 90
+pub var magnet_turn = 120
 
 // The part of the next tick that has gone by.
 var progress = 0.0
 
 pub fn opening_world() -> Migration {
   var fresh = Migration(has_weather: true)
-  for _ in 0..opening_tick { fresh.step(opening_tricks) }
+  for tick in 0..opening_tick { fresh.step(tricks_before_opening(clock.day_of(tick))) }
   fresh
+}
+
+// An earlier flock was tricked too, so that there's a fan on the map that has since recovered.
+table tricks_before_opening(day: Int) -> Tricks {
+  5    => Tricks { magnet: Magnet { at: vec2(1130, 180), turn: -120 } }
+  6    => opening_tricks
+  else => Tricks {}
+}
+
+// ## The bird that's followed
+
+var followed_id = nearest_id(vec2(740, 680))
+
+pub live report: Report? = @world.travelers
+  .first_where(one => one.id == @followed_id)
+  .map(one => Report.on(one, @world, @tricks))
+
+fn nearest_id(at: Vec2) -> Int? {
+  @world.travelers.min_by(one => (one.at() - at).length_squared())?.id
+}
+
+pub fn follow_nearest(at: Vec2) { @followed_id = nearest_id(at) }
+
+// When one journey ends, the page takes up the newest.
+fn keep_following() {
+  if not @world.travelers.any(one => one.id == @followed_id) {
+    @followed_id = @world.travelers.last()?.id
+  }
 }
 
 // ## Time
@@ -53,6 +82,7 @@ task run {
     last_frame = now
     while @progress >= 1.0 {
       @world.step(@tricks)
+      keep_following()
       @progress -= 1.0
     }
   }

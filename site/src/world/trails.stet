@@ -24,8 +24,9 @@ pub fn Steering.of(bird: Bird, tick: Int) -> Steering {
   Steering { stars: F32(stars) / total, field: F32(field) / total, error }
 }
 
-// `time` is the tick when the bird reached `to`.
-pub data Stroke { from: Vec2, to: Vec2, time: F32, steering: Steering }
+// `bird` is the low bits of its id, which are all that a shader can compare quickly. `time` is the
+// tick when it reached `to`.
+pub data Stroke { bird: u32, from: Vec2, to: Vec2, time: F32, steering: Steering }
 
 // A past day's strokes never change, so they need only be sent to the GPU once.
 pub data Sheet { day: Int, strokes: List<Stroke> = [] }

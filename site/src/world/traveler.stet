@@ -92,7 +92,13 @@ pub fn Traveler.step(edit self, scene: Scene) -> Fate? {
 pub fn Traveler.next_stroke(edit self, tick: Int) -> Stroke? {
   if @trail_end == @was_at { return none }
   from = replace(edit @trail_end, @was_at)
-  Stroke { from, to: @was_at, time: F32(tick), steering: Steering.of(@bird, tick - 1) }
+  Stroke {
+    bird: u32.wrap(@id),
+    from,
+    to: @was_at,
+    time: F32(tick),
+    steering: Steering.of(@bird, tick - 1),
+  }
 }
 
 fn Traveler.surroundings(self, scene: Scene) -> Surroundings {

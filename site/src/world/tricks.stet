@@ -4,7 +4,8 @@ import shading { Vec2, direction, smoothstep, vec2 }
 import ../rules/angle
 import ../rules/senses { Sky }
 
-// The magnet does nothing beyond this many miles.
+// The magnet turns the field fully over a whole roost, and does nothing beyond its reach.
+const magnet_core: F32 = 24
 pub const magnet_reach: F32 = 90
 
 // The sunset can be slid this many degrees either way along the horizon.
@@ -29,7 +30,7 @@ pub fn Tricks.sky_at(self, at: Vec2) -> Sky {
 pub fn Magnet.flux(self, at: Vec2) -> F32 {
   offset = at - @at
   turned = offset.dot(direction(F32(@turn).to_radians()))
-  offset.x + (turned - offset.x) * smoothstep(magnet_reach, 0, offset.length())
+  offset.x + (turned - offset.x) * smoothstep(magnet_reach, magnet_core, offset.length())
 }
 
 fn Magnet.turn_at(self, at: Vec2) -> angle.Angle {

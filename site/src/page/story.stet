@@ -1,0 +1,85 @@
+// Says in a sentence what one bird is doing, and why.
+import ../rules/angle { Angle, degree }
+import ../rules/bird
+import ../rules/senses { Cue }
+import ../world/report { Report }
+import ../world/stops
+
+// Any bird misreads a cue by a few degrees, and that isn't worth a mention.
+const noticeable = 15 * degree
+
+pub table name_of(cue: Cue) -> Str {
+  :sunset => "the sunset"
+  :stars  => "the stars"
+  :field  => "the field"
+}
+
+// Whether a cue can be sensed, and if not, why.
+pub fn availability(report: Report, cue: Cue) -> Str {
+  if report.senses.has(cue) { return "sensed" }
+  match cue {
+    :sunset => if report.conditions.phase == :dusk { "hidden by haze" } else { "only at dusk" }
+    :stars if report.conditions.phase is :day | :dawn => "not out"
+    :stars => "hidden by cloud"
+    :field => "lost in an aurora"
+  }
+}
+
+pub fn tell(report: Report) -> Text {
+  traveler = report.traveler
+  if traveler.bird.seeks_land(report.conditions.phase) { return "Looking for somewhere to land." }
+  if traveler.is_flying() { return in_flight(report) }
+
+  place = stops.nearest(traveler.at()).name
+  match report.conditions.phase {
+    :dawn => "Resting near {place}."
+    :day => "Feeding near {place}."
+    :dusk => at_dusk(report)
+    :night if traveler.bird.body.fat < bird.fat_to_depart =>
+      "Too lean to fly. Waiting near {place}."
+    :night => "Waiting to leave {place}."
+  }
+}
+
+fn in_flight(report: Report) -> Text {
+  south = report.south() else return "With no cue to go by, it follows calls or holds its course."
+  sensed = Cue.all.filter(cue => report.senses.has(cue))
+  if not is_noticeable(south) {
+    return "Flying south by {sensed.map(name_of).join(" and ")}."
+  }
+
+  if sensed.first_where(cue => is_noticeable(report.senses.reading(cue) else 0)) is some(liar) {
+    "Misled by a trick on {name_of(liar)}, it puts south {off_south(south)}."
+  } else {
+    "The cues are true, but a false correction puts its south {off_south(south)}."
+  }
+}
+
+fn at_dusk(report: Report) -> Text {
+  mind = report.traveler.bird.mind
+  if Cue.all.count(cue => report.senses.has(cue)) < 2 {
+    return "It can't sense two cues to compare, so it keeps its corrections."
+  }
+
+  pupils = Cue.all.filter(cue => {
+    mind.teacher_of(cue, report.senses) is some(teacher)
+      and not mind.agree(cue, teacher, report.senses)
+  })
+
+  if pupils.first() is some(pupil) and mind.teacher_of(pupil, report.senses) is some(teacher) {
+    return "Correcting {pupils.map(name_of).join(" and ")} against {name_of(teacher)}."
+  }
+
+  south = report.south() else 0
+  if is_noticeable(south) {
+    "Its compasses agree, but on a south {off_south(south)}."
+  } else {
+    "Its compasses agree."
+  }
+}
+
+fn is_noticeable(error: Angle) -> Bool { angle.gap(0, error) >= noticeable }
+
+fn off_south(error: Angle) -> Text {
+  "{angle.to_degrees(error).abs()}° too far {if error > 0 { "west" } else { "east" }}"
+}

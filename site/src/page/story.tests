@@ -1,0 +1,64 @@
+import ../world/migration { Migration }
+import ../world/tricks { Magnet, Tricks }
+
+const nest = stops.nesting_grounds[0].at
+
+// Runs the world on to a tick, and reports on the first bird.
+fn at(edit world: Migration, tick: Int, tricks: Tricks = Tricks {}) -> Report {
+  while world.tick < tick { world.step(tricks) }
+  Report.on(world.travelers[0], world, tricks)
+}
+
+// The bird's error in degrees, which its misreadings keep from being exactly the expected one.
+fn error_near(report: Report, expected: Int, slack: Int = 7) -> Int {
+  error = angle.to_degrees(report.south() else panic("some cue can be sensed"))
+  expect (error - expected).abs() <= slack
+  error
+}
+
+test "an untroubled day" {
+  var world = Migration()
+  expect tell(at(edit world, 10)) == "Feeding near Cloudberry Moor."
+  expect tell(at(edit world, 70)) == "Its compasses agree."
+  expect tell(at(edit world, 80)) == "Waiting to leave Cloudberry Moor."
+  expect tell(at(edit world, 120)) == "Flying south by the stars and the field."
+  expect tell(at(edit world, 171)) == "Looking for somewhere to land."
+}
+
+test "a false sunset is learned, flown by, and unlearned" {
+  var world = Migration()
+  slid = Tricks { sunset: 60 }
+  expect tell(at(edit world, 42, tricks: slid))
+    == "Correcting the stars and the field against the sunset."
+  dusk = at(edit world, 79, tricks: slid)
+  expect tell(dusk) == "Its compasses agree, but on a south {error_near(dusk, 60)}° too far west."
+
+  // By night the misreadings of the sunset, and of the pupil both then and now, can all add up.
+  night = at(edit world, 120)
+  error = error_near(night, 60, slack: 21)
+  expect tell(night)
+    == "The cues are true, but a false correction puts its south {error}° too far west."
+}
+
+test "a trick in flight is blamed on its cue" {
+  var world = Migration()
+  _ = at(edit world, 120)
+  misled = at(edit world, 120, tricks: Tricks { stars: -80 })
+  expect tell(misled)
+    == "Misled by a trick on the stars, it puts south {-error_near(misled, -40)}° too far east."
+}
+
+test "weather takes the cues away" {
+  var world = Migration()
+  world.weather.paint(:haze, nest)
+  world.weather.paint(:cloud, nest)
+  by_day = at(edit world, 10)
+  expect Cue.all.map(cue => availability(by_day, cue)) == ["only at dusk", "not out", "sensed"]
+  expect tell(at(edit world, 50))
+    == "It can't sense two cues to compare, so it keeps its corrections."
+
+  world.weather.paint(:aurora, nest)
+  blind = at(edit world, 50)
+  expect Cue.all.map(cue => availability(blind, cue))
+    == ["hidden by haze", "hidden by cloud", "lost in an aurora"]
+}
