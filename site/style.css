@@ -45,9 +45,20 @@ h1 { margin: 0; font-size: 1.75rem; font-weight: 500; letter-spacing: 0.01em; }
 .tools { grid-area: tools; justify-self: center; margin-bottom: 0.75rem; background: #0b1226b0; }
 .tools button[aria-pressed="true"] { background: #2b3a73; color: white; }
 
+.dial { margin: 0; }
+.dial div { position: relative; width: min(100%, 17.5rem, 38vh); aspect-ratio: 1; margin: auto; }
+#dial { display: block; width: 100%; height: 100%; border-radius: 50%; box-shadow: 0 0 0 1px var(--line); touch-action: none; cursor: grab; }
+#dial:active { cursor: grabbing; }
+.dial span { position: absolute; left: 50%; translate: -50%; font: 0.75rem/1 var(--font-heading); pointer-events: none; }
+.dial .north { top: 0.8%; }
+.dial .south { bottom: 0.6%; }
+.dial figcaption { margin-top: 0.5rem; font-size: 0.8rem; text-align: center; color: var(--dim); }
+
 .tricks { display: grid; gap: 0.55rem; }
-.slider { display: grid; grid-template-columns: 1fr auto; color: var(--ink); --primary-text: var(--ink); }
-.slider input { grid-column: 1 / -1; width: 100%; height: 1.25rem; min-height: 0; margin: 0; --primary: var(--ink); }
+.slider { display: grid; grid-template-columns: 1fr auto; color: var(--ink); }
+.slider input { grid-column: 1 / -1; width: 100%; height: 1.25rem; min-height: 0; margin: 0; }
+.slider input::-webkit-slider-thumb { background: var(--ink); }
+.slider input::-moz-range-thumb { background: var(--ink); }
 
 h2 { margin: 0; font-size: 1.2rem; font-weight: 500; }
 .clock .segmented { background: #0b1226b0; }

@@ -4,6 +4,7 @@ import ./page/bird_panel { BirdPanel }
 import ./page/clock_panel { ClockPanel }
 import ./page/map { Stage, Toolbar }
 import ./page/screen { Screen }
+import ./page/sky_dial { SkyDial }
 import ./page/state
 import ./page/tally_panel { TallyPanel }
 import ./page/tricks_panel { TricksPanel }
@@ -17,6 +18,7 @@ view Page() {
           <h1>"Three Compasses"</h1>
           <p>"Songbirds fly south by night. Fool one of their compasses at dusk, and watch."</p>
         </header>
+        <SkyDial/>
         <TricksPanel/>
       </div>
       <div class="panel right">

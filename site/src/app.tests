@@ -1,17 +1,22 @@
 // What the GPU draws. The page's text and controls are tested in panels.tests.
 import shading { Vec2, vec2 }
 import test_tabs { BrowserTab, TestColor, css, open_blank_tab, wait }
-import ./helpers { drag, world_after }
+import ./draw/dome
+import ./draw/light { heading }
+import ./helpers { dial_pixel, drag, world_after }
+import ./page/state
+import ./rules/angle
+import ./world/report { Report }
 import ./world/stops
 import ./world/weather { Kind, Weather }
 
 with test_tabs
 
 // A frame takes over a second on a test's GPU, so there's just one for each tick.
-fn open_world() -> BrowserTab {
+fn open_world(height: Int = 560) -> BrowserTab {
   tab = open_blank_tab()
   tab.add_gpu()
-  tab.resize(1200, 560)
+  tab.resize(1200, height)
   tab.set_frame_rate(10)
   tab.visit("/")
   wait(200ms)
@@ -111,4 +116,40 @@ test "the magnet can be dragged, turned and removed, and cloud can be painted" {
   drag(tab, sea, sea)
   skip(tab, 0s)
   expect brightness(color_of(tab, sea - red_end)) > brightness(clear) + 60
+}
+
+fn dial_color(tab: BrowserTab, at: Vec2) -> TestColor {
+  (x, y) = dial_pixel(tab, at)
+  tab.color_at(css("#dial"), x, y)
+}
+
+fn is_green(color: TestColor) -> Bool { color.g > 150 and color.g > color.r + 80 }
+fn is_violet(color: TestColor) -> Bool { color.b > 180 and color.b > color.g + 50 }
+fn is_amber(color: TestColor) -> Bool { color.r > 180 and color.r > color.b + 60 }
+
+test "the dial shows the sun, the pole star and a needle for each cue that the bird senses" {
+  set_time_limit(12m)
+  tab = open_world(height: 760)
+  tab.set_gpu_drawing(false)
+  tab.click("Pause")
+  world = world_after(1)
+  followed = world.travelers.first_where(one => tab.has_text(css(".bird h2"), "Bird {one.id + 1} "))
+    else panic("the page follows a bird")
+  report = Report.on(followed, world, state.opening_tricks)
+  stars = heading(angle.to_radians(report.needle(:stars) else panic("the night is clear")))
+  field = heading(angle.to_radians(report.needle(:field) else panic("there's no aurora")))
+  expect is_violet(dial_color(tab, stars * 0.44)) and is_green(dial_color(tab, field * 0.38))
+  expect is_amber(dial_color(tab, vec2(-1, 0)))
+    and brightness(dial_color(tab, dome.pole_star)) > 600
+  expect brightness(dial_color(tab, Vec2.zero())) > 600
+
+  tab.type("Slide the sunset", "90")
+  tab.type("Rotate the stars", "90")
+  tab.click("Aurora")
+  drag(tab, followed.at(), followed.at())
+  skip(tab, 0s)
+  expect is_violet(dial_color(tab, stars.perpendicular() * 0.44))
+  expect not is_green(dial_color(tab, field * 0.38))
+  expect is_amber(dial_color(tab, vec2(0, -1))) and not is_amber(dial_color(tab, vec2(-1, 0)))
+  expect brightness(dial_color(tab, dome.pole_star.perpendicular())) > 600
 }

@@ -1,5 +1,6 @@
 import shading { Vec2 }
 import test_tabs { BrowserTab, css }
+import ./draw/dial
 import ./page/state
 import ./world/migration { Migration }
 
@@ -21,4 +22,10 @@ pub fn drag(tab: BrowserTab, from: Vec2, to: Vec2) {
   tab.pointer_down()
   point_at(tab, to)
   tab.pointer_up()
+}
+
+// The pixel of the dial that shows a place in its sky, where the horizon has a radius of 1.0.
+pub fn dial_pixel(tab: BrowserTab, at: Vec2) -> (F64, F64) {
+  half = tab.bounding_box(css("#dial")).width / 2.0
+  (half + F64(at.x / dial.radius) * half, half + F64(at.y / dial.radius) * half)
 }

@@ -1,7 +1,7 @@
 // The page's text and controls.
-import shading { vec2 }
+import shading { Vec2, vec2 }
 import test_tabs { BrowserTab, css, open_blank_tab, open_tab, wait }
-import ./helpers { drag, world_after }
+import ./helpers { dial_pixel, drag, world_after }
 import ./page/words
 import ./rules/angle
 
@@ -111,4 +111,25 @@ test "when the followed bird arrives, the page takes up another" {
   wait(9s)
   next = tab.texts(css(".bird h2"))
   expect next.size == 1 and next != first
+}
+
+fn drag_sky(tab: BrowserTab, path: [Vec2]) {
+  for k, at in path {
+    (x, y) = dial_pixel(tab, at)
+    tab.point_at(css("#dial"), x, y)
+    if k == 0 { tab.pointer_down() }
+  }
+
+  tab.pointer_up()
+}
+
+test "the sun slides along the dial's horizon, and the stars turn with the pointer" {
+  tab = open_panels()
+  drag_sky(tab, [vec2(-1, 0), vec2(-0.7, -0.7)])
+  drag_sky(tab, [vec2(0, -0.6), vec2(0.6, 0)])
+  expect tab.texts(css(".slider .number")) == ["+45°", "+90°", "+120°"]
+
+  drag_sky(tab, [vec2(-0.7, -0.7), vec2(0.7, 0.7)])
+  drag_sky(tab, [vec2(0, 0.6), vec2(-0.5, -0.5)])
+  expect tab.texts(css(".slider .number")) == ["−90°", "−135°", "+120°"]
 }

@@ -9,7 +9,7 @@ import ../draw/painter { Painter, Subject }
 import ./state
 
 var canvas: HTMLCanvasElement? = none
-var has_gpu: Bool? = none
+pub var has_gpu: Bool? = none
 
 // A browser may take its GPU away, as after a long sleep, and then have none for a while.
 task find_gpu {

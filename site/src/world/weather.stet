@@ -92,3 +92,9 @@ pub fn Weather.conditions(self, at: Vec2, phase: Phase) -> Conditions {
 fn Weather.covers(self, place: Vec2, kind: Kind) -> Bool {
   @patches.any(patch => patch.kind == kind and patch.depth(place) > 0)
 }
+
+// How many miles inside this kind of weather a place is, which is negative outside it.
+pub fn Weather.depth(self, kind: Kind, at: Vec2) -> F32 {
+  place = ragged(at)
+  @patches.filter(patch => patch.kind == kind).map(patch => patch.depth(place)).max() else -1000
+}
