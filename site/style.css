@@ -42,6 +42,10 @@ h1 { margin: 0; font-size: 1.75rem; font-weight: 500; letter-spacing: 0.01em; }
 #map { position: relative; width: 100cqmin; height: 100cqmin; touch-action: none; user-select: none; cursor: crosshair; }
 #map.using-magnet { cursor: grab; }
 #map.using-magnet:active { cursor: grabbing; }
+.labels span { position: absolute; translate: -50% -50%; white-space: nowrap; pointer-events: none; font-family: var(--font-heading); }
+.labels .region { font-size: max(1.55cqmin, 8px); letter-spacing: 0.3em; text-transform: uppercase; color: #c9d4f08c; }
+.labels .stop { margin-top: -2.3cqmin; font-size: 1.35cqmin; font-style: italic; color: #c9d4f070; }
+@container (width < 560px) or (height < 560px) { .labels .stop { display: none; } }
 .tools { grid-area: tools; justify-self: center; margin-bottom: 0.75rem; background: #0b1226b0; }
 .tools button[aria-pressed="true"] { background: #2b3a73; color: white; }
 
@@ -56,9 +60,14 @@ h1 { margin: 0; font-size: 1.75rem; font-weight: 500; letter-spacing: 0.01em; }
 
 .tricks { display: grid; gap: 0.55rem; }
 .slider { display: grid; grid-template-columns: 1fr auto; color: var(--ink); }
-.slider input { grid-column: 1 / -1; width: 100%; height: 1.25rem; min-height: 0; margin: 0; }
-.slider input::-webkit-slider-thumb { background: var(--ink); }
-.slider input::-moz-range-thumb { background: var(--ink); }
+.slider input { grid-column: 1 / -1; width: 100%; height: 1.5rem; min-height: 0; margin: 0; appearance: none; overflow: visible; }
+
+/* A slider starts from its middle, so its track has a notch there and isn't filled from one end. */
+.slider input { background: linear-gradient(var(--ink) 0 0) center / 2px 10px no-repeat, linear-gradient(#9db4ff50 0 0) center / 100% 2px no-repeat; }
+.slider input::-webkit-slider-runnable-track { height: 14px; background: none; }
+.slider input::-moz-range-track, .slider input::-moz-range-progress { background: none; }
+.slider input::-webkit-slider-thumb { appearance: none; width: 14px; height: 14px; margin: 0; border: 0; border-radius: 50%; background: var(--ink); box-shadow: 0 0 8px var(--ink); }
+.slider input::-moz-range-thumb { width: 14px; height: 14px; border: 0; border-radius: 50%; background: var(--ink); box-shadow: 0 0 8px var(--ink); }
 
 h2 { margin: 0; font-size: 1.2rem; font-weight: 500; }
 .clock .segmented { background: #0b1226b0; }
@@ -91,6 +100,16 @@ h2 { margin: 0; font-size: 1.2rem; font-weight: 500; }
 .tally div { display: flex; flex-direction: column-reverse; }
 .tally dt { font-size: 0.75rem; font-weight: 400; color: var(--dim); }
 .tally dd { margin: 0; font-size: 1.1rem; text-align: left; }
+
+.legend { display: grid; grid-template-columns: 1fr 1fr; gap: 0.2rem 0.5rem; margin: 0; padding: 0.8rem 0 0; border-top: 1px solid var(--line); font-size: 0.8rem; color: var(--dim); list-style: none; }
+.legend li { margin: 0; white-space: nowrap; }
+.legend li::before { content: ""; display: inline-block; width: 1.1rem; height: 2px; margin-right: 0.45rem; vertical-align: middle; background: var(--ink); box-shadow: 0 0 6px var(--ink); }
+.trail-stars { --ink: #8b93ff }
+.trail-field { --ink: #3fd99a }
+.trail-both { --ink: #6cc4ee }
+.trail-unguided { --ink: #8f94ab }
+.trail-misled { --ink: #ff5f79 }
+.trail-followed { --ink: white }
 
 /* A narrower window has both panels in one column, and a tall one has them under the map. */
 @media (width < 1150px) {

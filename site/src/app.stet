@@ -2,6 +2,7 @@
 import widgets/tooltips { Tooltips }
 import ./page/bird_panel { BirdPanel }
 import ./page/clock_panel { ClockPanel }
+import ./page/legend { Legend }
 import ./page/map { Stage, Toolbar }
 import ./page/screen { Screen }
 import ./page/sky_dial { SkyDial }
@@ -25,6 +26,7 @@ view Page() {
         <ClockPanel/>
         if state.report is some(report) { <BirdPanel report={report}/> }
         <TallyPanel/>
+        <Legend/>
       </div>
     </div>
     <Stage/>

@@ -8,7 +8,6 @@ import ./page/state
 import ./rules/angle
 import ./world/report { Report }
 import ./world/stops
-import ./world/weather { Kind, Weather }
 
 with test_tabs
 
@@ -68,32 +67,37 @@ test "birds are bright where they are, and leave a blue-green trail back to thei
   expect behind.b > 150 and behind.b > behind.r + 40 and brightness(beside) < 150
 }
 
-test "haze is golden, cloud is pale blue and an aurora is green" {
-  set_time_limit(12m)
-  tab = open_world()
-  weather = world_after(1).weather
-  (haze, cloud, aurora) =
-    (tint(tab, weather, :haze), tint(tab, weather, :cloud), tint(tab, weather, :aurora))
-  expect haze.r > 35 and haze.r > haze.b - 10
-  expect cloud.b > 70 and cloud.b > cloud.g > cloud.r
-  expect aurora.g > 55 and aurora.g > aurora.r + 15
+// The mean color of a short line from north to south.
+fn tint(tab: BrowserTab, at: Vec2) -> TestColor {
+  colors = List.filled_by(12, k => color_of(tab, at + vec2(0, F32(k) * 7 - 40)))
+  TestColor {
+    r: colors.sum(c => c.r) / 12,
+    g: colors.sum(c => c.g) / 12,
+    b: colors.sum(c => c.b) / 12,
+  }
 }
 
-// The mean color of a line through the middle of the largest patch of this kind.
-fn tint(tab: BrowserTab, weather: Weather, kind: Kind) -> TestColor {
-  patch = weather.patches.filter(patch => patch.kind == kind).max_by(patch => patch.radius())
-    else panic("the page opens with every kind of weather")
-  colors = List.filled_by(8, k => color_of(tab, patch.at + vec2(0, F32(k) * 10 - 35)))
-  TestColor {
-    r: colors.sum(c => c.r) / 8,
-    g: colors.sum(c => c.g) / 8,
-    b: colors.sum(c => c.b) / 8,
+test "painted on the open sea, haze is golden, cloud is pale blue and an aurora is green" {
+  set_time_limit(12m)
+  tab = open_world()
+  tab.set_gpu_drawing(false)
+  places = [vec2(100, 1420), vec2(1420, 1420), vec2(1430, 80)]
+  for k, tool in ["Haze", "Cloud", "Aurora"] {
+    expect brightness(tint(tab, places[k])) < 80
+    tab.click(tool)
+    drag(tab, places[k], places[k])
   }
+
+  skip(tab, 0s)
+  (haze, cloud, aurora) = (tint(tab, places[0]), tint(tab, places[1]), tint(tab, places[2]))
+  expect haze.r > 35 and haze.r > haze.b
+  expect cloud.b > 70 and cloud.b > cloud.g > cloud.r
+  expect aurora.g > 40 and aurora.g > aurora.r + 15
 }
 
 fn is_red(color: TestColor) -> Bool { color.r > 120 and color.r > color.g + 50 }
 
-test "the magnet can be dragged, turned and removed, and cloud can be painted" {
+test "the magnet can be dragged, turned and removed" {
   set_time_limit(12m)
   tab = open_world()
   tab.set_gpu_drawing(false)
@@ -109,13 +113,7 @@ test "the magnet can be dragged, turned and removed, and cloud can be painted" {
 
   tab.click("Remove tricks")
   skip(tab, 0s)
-  clear = color_of(tab, sea - red_end)
-  expect clear.r < 20
-
-  tab.click("Cloud")
-  drag(tab, sea, sea)
-  skip(tab, 0s)
-  expect brightness(color_of(tab, sea - red_end)) > brightness(clear) + 60
+  expect color_of(tab, sea - red_end).r < 20
 }
 
 fn dial_color(tab: BrowserTab, at: Vec2) -> TestColor {

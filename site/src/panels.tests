@@ -133,3 +133,17 @@ test "the sun slides along the dial's horizon, and the stars turn with the point
   drag_sky(tab, [vec2(0, 0.6), vec2(-0.5, -0.5)])
   expect tab.texts(css(".slider .number")) == ["−90°", "−135°", "+120°"]
 }
+
+test "a stop's name is written where the stop is" {
+  tab = open_panels()
+  tab.resize(1400, 900)
+  (map, name) = (tab.bounding_box(css("#map")), tab.bounding_box(css(".stop", text: "Heron Marsh")))
+  east = (name.x + name.width / 2.0 - map.x) / map.width * 1500.0
+  south = (name.y + name.height - map.y) / map.height * 1500.0
+  expect (east - 630.0).abs() < 2.0 and 570.0 < south < 600.0
+}
+
+test "the legend names each color of trail" {
+  expect open_panels().texts(css(".legend li"))
+    == ["by the stars", "by the field", "by both", "by no compass", "misled", "the followed bird"]
+}

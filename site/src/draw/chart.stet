@@ -1,10 +1,13 @@
 // The land and the sea. Their shape is slow to work out, so it's surveyed once into a texture, and
 // only the light changes from frame to frame.
 import graphics { Extent, Sampler, Texture }
-import shading { Camera2d, Rgb, Rgba, Vec2, abs, exp, fract, noise, rgb, rgba, saturate }
+import shading { Camera2d, Rgb, Rgba, Vec2, abs, direction, exp, fract, noise, rgb, rgba, saturate }
 import shading { smoothstep, transparent, vec2 }
 import ../world/continent { roughness }
+import ./dome
 import ./light { Light }
+
+const middle = vec2(continent.size / 2, continent.size / 2)
 
 // Each pixel has the miles inland, the slope to the east and to the south, and the lushness.
 pub fn survey(camera: Camera2d, width: Extent, height: Extent) -> Texture {
@@ -37,7 +40,15 @@ pub fn color_at(at: Vec2, surveyed: Rgba, light: Light, pixel: F32) -> Rgb {
   shore = exp(-abs(inland) / (pixel * 0.9)) * 0.22
   ground =
     sea(at, -inland, light, pixel).mix(land(surveyed, light), smoothstep(-pixel, pixel, inland))
-  ground + (light.ambient() + light.glow() * 0.3) * rgb(0.6, 0.9, 0.9) * shore
+  ground
+    + (light.ambient() + light.glow() * 0.3) * rgb(0.6, 0.9, 0.9) * shore
+    + winter_line(at, pixel)
+}
+
+fn winter_line(at: Vec2, pixel: F32) -> Rgb {
+  line = smoothstep(pixel * 1.1, 0, abs(at.y - continent.winter_line))
+  dashes = smoothstep(0.3, 0.2, abs(fract(at.x / 16) - 0.5))
+  rgb(0.13, 0.085, 0.025) * (line * dashes * smoothstep(720, 480, abs(at.x - middle.x)))
 }
 
 fn land(surveyed: Rgba, light: Light) -> Rgb {
@@ -54,14 +65,24 @@ fn sea(at: Vec2, offshore: F32, light: Light, pixel: F32) -> Rgb {
   shallows = exp(-max(offshore, 0) / 45)
   ripple = abs(fract(offshore / 16 + light.time * 0.004) - 0.5) * 16
   lines = smoothstep(pixel * 1.1, 0, ripple) * shallows * 0.045
-  water = rgb(0.014, 0.024, 0.05) + rgb(0.006, 0.04, 0.055) * shallows + lines
+  deep = rgb(0.012, 0.021, 0.046).mix(rgb(0.008, 0.04, 0.095), light.day)
+  water = deep + rgb(0.006, 0.04, 0.055) * (shallows * (1 + light.day * 1.5)) + lines
 
-  water * light.ambient() + sunglint(at, light)
+  water * light.ambient() + sunglint(at, light) + reflected_stars(at, light, pixel) * (1 - shallows)
+}
+
+// The sea mirrors the stars, so the whole picture wheels when the viewer turns them.
+fn reflected_stars(at: Vec2, light: Light, pixel: F32) -> Rgb {
+  spacing: F32 = 46
+  place = (at - middle).rotate(direction(-light.stars_turn)) / spacing
+  clear_of_text = smoothstep(1000, 700, abs(at.x - middle.x))
+  rgb(0.14, 0.18, 0.32)
+    * (dome.scatter(place, light.time, pixel / spacing) * light.starlight * clear_of_text)
 }
 
 // A low sun lays a glittering path across the sea, from the side of the map that it's on.
 fn sunglint(at: Vec2, light: Light) -> Rgb {
-  from_middle = (at - vec2(continent.size, continent.size) / 2) / continent.size
+  from_middle = (at - middle) / continent.size
   (along, across) = (from_middle.dot(light.sun), from_middle.cross(light.sun))
   reach = smoothstep(-0.3, 1.1, along)
   path = reach * reach * exp(-across * across * 14)

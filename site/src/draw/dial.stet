@@ -38,9 +38,8 @@ pub fn draw(
 ) {
   frame = Frame.new(canvas)
   pixel = 2 * radius / F32(frame.height)
-  light = Light.at(time, angle.degrees(tricks.sunset))
+  light = Light.at(time, tricks)
   sunset = heading(F32(tricks.sunset + 90).to_radians())
-  turn = F32(tricks.stars).to_radians()
   depths = weather_depths(weather, report.traveler.at())
   facing = heading(angle.to_radians(report.traveler.bird.heading))
   spread: F32 = if report.traveler.is_flying() { 1 } else { 0 }
@@ -51,7 +50,7 @@ pub fn draw(
       at = fragment.position_2d()
       sky = veils.over(
         veils.color_at(at * 150, depths, light),
-        dome.color_at(at, light, sunset, turn, pixel),
+        dome.color_at(at, light, sunset, pixel),
       )
       framed = sky.mix(rim(at, pixel), smoothstep(1 - pixel, 1 + pixel, at.length()))
       glow.develop(with_sun(framed, at - sunset, light, pixel))

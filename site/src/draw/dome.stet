@@ -17,15 +17,15 @@ const plough: [Vec2; _] = [
   vec2(-0.34, -0.46),
 ]
 
-// `sunset` points to where the sun sets, and the stars are turned by `turn` radians.
-pub fn color_at(at: Vec2, light: Light, sunset: Vec2, turn: F32, pixel: F32) -> Rgb {
+// `sunset` points to where the sun sets.
+pub fn color_at(at: Vec2, light: Light, sunset: Vec2, pixel: F32) -> Rgb {
   low = at.length_squared()
   night = rgb(0.003, 0.006, 0.022).mix(rgb(0.008, 0.016, 0.055), low)
   day = rgb(0.025, 0.07, 0.19).mix(rgb(0.1, 0.17, 0.27), low * low)
 
   // The stars never quite go out, so that the viewer can turn them by day.
-  shine =
-    starlight(at.rotate(direction(-turn)), light.time, pixel) * (0.14 + light.starlight * 0.86)
+  shine = starlight(at.rotate(direction(-light.stars_turn)), light.time, pixel)
+    * (0.14 + light.starlight * 0.86)
   night.mix(day, light.day)
     + shine
     + afterglow(at, sunset) * light.dusk
@@ -69,7 +69,7 @@ fn constellation(at: Vec2, pixel: F32) -> F32 {
   sum
 }
 
-pub fn distance_to_line(at: Vec2, from: Vec2, to: Vec2) -> F32 {
+fn distance_to_line(at: Vec2, from: Vec2, to: Vec2) -> F32 {
   span = to - from
   (at - from - span * saturate((at - from).dot(span) / span.length_squared())).length()
 }

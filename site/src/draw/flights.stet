@@ -85,7 +85,7 @@ pub fn draw_birds(edit pass: RenderPass, marks: gpu.Buffer<Mark>, pixel: F32) {
       body = exp(-at.length_squared() * 14)
       sweep = at.y + abs(at.x) * (0.5 + mark.flap * 0.35) - 0.1
       wings = exp(-sweep * sweep * 45) * smoothstep(1, 0.4, abs(at.x)) * mark.spread
-      (mark.color + 0.25).with_alpha(max(body, wings * 0.7) * (0.45 + mark.spread * 0.4))
+      (mark.color + 0.2).with_alpha(max(body, wings * 0.7) * (1.3 - mark.spread * 0.45))
     },
   )
 }

@@ -4,7 +4,6 @@ import browser
 import gpu
 import graphics { Frame, RenderPass, Texture }
 import shading { Camera2d, black, transparent }
-import ../rules/angle
 import ../world/migration { Migration }
 import ../world/report { Report }
 import ../world/trails { Stroke, Trails }
@@ -32,7 +31,7 @@ pub fn Painter.draw(edit self, canvas: HTMLCanvasElement, layout: Layout, subjec
   var frame = Frame.new(canvas)
   camera = layout.map_camera()
   pixel_miles = camera.size.y / F32(frame.height)
-  light = Light.at(subject.time, angle.degrees(subject.tricks.sunset))
+  light = Light.at(subject.time, subject.tricks)
   placed = subject.tricks.magnet
 
   @send_trails(subject.world.trails)

@@ -71,7 +71,7 @@ fn cloud(at: Vec2, depth: F32, light: Light) -> Rgba {
   billows = roughness(place)
   sunward = saturate(0.15 + (billows - roughness(place + light.sun * 0.2)) * 2.2)
   thickness = smoothstep(-0.3, 0.35, billows)
-  lit = light.ambient() * rgb(1.05, 1, 0.9) * (0.3 + thickness * 0.42)
+  lit = light.ambient() * rgb(1, 0.95, 0.9) * (0.3 + thickness * 0.42)
     + light.glow() * (sunward * 0.2)
   lit.opaque() * (smoothstep(-18, 36, depth + billows * 70) * (0.42 + thickness * 0.36))
 }

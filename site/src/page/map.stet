@@ -2,6 +2,7 @@
 import icons { Icon }
 import shading { Vec2, vec2 }
 import ../world/continent
+import ./labels { Labels }
 import ./state
 
 table Tool | label: Str | tip: Str {
@@ -56,7 +57,9 @@ pub view Stage() {
       on.pointermove={if @is_pressed { use_tool(place_of(event)) }}
       on.pointerup={@is_pressed = false}
       on.pointercancel={@is_pressed = false}
-    ></div>
+    >
+      <Labels/>
+    </div>
   </div>
 }
 
