@@ -111,6 +111,15 @@ h2 { margin: 0; font-size: 1.2rem; font-weight: 500; }
 .trail-misled { --ink: #ff5f79 }
 .trail-followed { --ink: white }
 
+.lessons { display: grid; grid-template-columns: 1fr 1fr; gap: 0.4rem; padding-top: 0.8rem; border-top: 1px solid var(--line); }
+.lessons h2 { grid-column: 1 / -1; }
+.lessons button { border: 1px solid var(--line); }
+.panel .lessons button[aria-pressed="true"] { background: #2b3a73; color: white; }
+
+.caption { grid-area: stage; place-self: end center; z-index: 1; display: flex; align-items: center; gap: 0.5rem; max-width: min(38rem, 96%); margin-bottom: 0.6rem; }
+.caption.showing { padding: 0.55rem 0.5rem 0.55rem 1rem; border: 1px solid var(--line); border-radius: 0.6rem; background: #070c1ee6; }
+.caption p { margin: 0; font: clamp(0.85rem, 1.3vw, 1.15rem)/1.3 var(--font-heading); color: #f1ecdf; }
+
 /* A narrower window has both panels in one column, and a tall one has them under the map. */
 @media (width < 1150px) {
   main { grid-template: "panels stage" minmax(0, 1fr) "panels tools" auto / 20rem minmax(0, 1fr); }

@@ -3,6 +3,7 @@ import widgets/tooltips { Tooltips }
 import ./page/bird_panel { BirdPanel }
 import ./page/clock_panel { ClockPanel }
 import ./page/legend { Legend }
+import ./page/lesson_panel { Caption, LessonPanel }
 import ./page/map { Stage, Toolbar }
 import ./page/screen { Screen }
 import ./page/sky_dial { SkyDial }
@@ -21,6 +22,7 @@ view Page() {
         </header>
         <SkyDial/>
         <TricksPanel/>
+        <LessonPanel/>
       </div>
       <div class="panel right">
         <ClockPanel/>
@@ -30,6 +32,7 @@ view Page() {
       </div>
     </div>
     <Stage/>
+    <Caption/>
     <Toolbar/>
     <Tooltips/>
   </main>

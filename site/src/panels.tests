@@ -1,6 +1,6 @@
 // The page's text and controls.
 import shading { Vec2, vec2 }
-import test_tabs { BrowserTab, css, open_blank_tab, open_tab, wait }
+import test_tabs { BrowserTab, css, open_blank_tab, open_tab, role, wait }
 import ./helpers { dial_pixel, drag, world_after }
 import ./page/words
 import ./rules/angle
@@ -146,4 +146,31 @@ test "a stop's name is written where the stop is" {
 test "the legend names each color of trail" {
   expect open_panels().texts(css(".legend li"))
     == ["by the stars", "by the field", "by both", "by no compass", "misled", "the followed bird"]
+}
+
+test "a lesson plays its trick, tells its story, and leaves the world as it found it" {
+  tab = open_panels()
+  tab.click("A false sunset")
+  expect tab.texts(role(:status)) == ["Clearing the sky, and hurrying on to morning…"]
+  expect not tab.is_checked("Weather")
+
+  wait(2s)
+  expect tab.texts(role(:status)) == ["Today the sun will set in the wrong place."]
+  expect tab.value("Slide the sunset") == "45" and tab.has_text(css(".story"), "Tern Head")
+
+  wait(15s)
+  expect tab.value("Slide the sunset") == "0" and tab.has_text(css(".story"), "false correction")
+
+  wait(40s)
+  expect not tab.is_visible("End the lesson") and tab.is_checked("Weather")
+}
+
+test "a lesson can be swapped for another, or ended early" {
+  tab = open_panels()
+  tab.click("A magnet at dusk")
+  tab.click("A false sunset")
+  wait(2s)
+  tab.click("End the lesson")
+  expect tab.is_disabled("Remove tricks") and tab.is_checked("Weather")
+  expect tab.texts(css(".caption")) == [""]
 }

@@ -5,6 +5,7 @@ import ../world/migration { Migration }
 import ../world/report { Report }
 import ../world/tricks { Magnet, Tricks, farthest_slide }
 import ../world/weather { Kind }
+import ./lessons { Lesson, Showing }
 
 // The page opens late in the seventh night, when there are flocks all the way south, and one of
 // them has spent the dusk on top of the magnet.
@@ -72,17 +73,24 @@ pub fn time() -> F32 { F32(F64(@world.tick) + @progress) }
 
 pub fn set_pace(chosen: Pace) { @pace = chosen }
 
+// A lesson hurries to its morning, and then goes slowly enough for its captions to be read.
+fn speed() -> F64 {
+  lesson = @showing else return @pace.speed
+  @pace.speed * (if @world.tick < lesson.morning { 6.0 } else { 0.7 })
+}
+
 task run {
   var last_frame = await Window.next_frame()
   loop {
     now = await Window.next_frame()
 
     // A hidden tab gets no frames, so the gap is limited.
-    @progress += min(now - last_frame, 250.0) / 1000.0 * clock.ticks_per_second * @pace.speed
+    @progress += min(now - last_frame, 250.0) / 1000.0 * clock.ticks_per_second * speed()
     last_frame = now
     while @progress >= 1.0 {
       @world.step(@tricks)
       keep_following()
+      keep_teaching()
       @progress -= 1.0
     }
   }
@@ -108,3 +116,32 @@ pub fn remove_tricks() { @tricks = Tricks {} }
 pub fn paint(kind: Kind, at: Vec2) { @world.weather.paint(kind, at) }
 
 pub fn set_changeable_weather(is_on: Bool) { @world.weather.set_changeable(is_on) }
+
+// ## Lessons
+
+pub var showing: Showing? = none
+
+// A lesson needs a clear sky, and the viewer gets the weather back when it's over.
+var had_weather = true
+
+pub fn begin_lesson(lesson: Lesson) {
+  if @showing is none { @had_weather = @world.weather.is_changeable }
+  @showing = Showing(lesson, @world.tick)
+  @pace = :normal
+  set_changeable_weather(false)
+  remove_tricks()
+}
+
+pub fn end_lesson() {
+  if @showing is none { return }
+  @showing = none
+  if @had_weather { set_changeable_weather(true) }
+  remove_tricks()
+}
+
+fn keep_teaching() {
+  lesson = @showing else return
+  lesson.direct(edit @world, edit @tricks)
+  if @world.tick == lesson.morning + lessons.first_tick { follow_nearest(lesson.nest) }
+  if lesson.is_over(@world.tick) { end_lesson() }
+}

@@ -60,11 +60,12 @@ fn Migration.extend_trails(edit self) {
   @trails.add(@tick, strokes)
 }
 
+pub fn nest_on(day: Int) -> Vec2 { stops.nesting_grounds[day % stops.nesting_grounds.size].at }
+
 fn Migration.begin_day(edit self) {
   today = clock.day_of(@tick)
-  nest = stops.nesting_grounds[today % stops.nesting_grounds.size]
   for _ in 0..flock_size {
-    @travelers.push(Traveler(@tally.fledged, today, nest.at))
+    @travelers.push(Traveler(@tally.fledged, today, nest_on(today)))
     @tally.fledged += 1
   }
 

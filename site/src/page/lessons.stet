@@ -1,0 +1,163 @@
+// Four experiments that the page can run by itself, with a caption for each stage.
+import shading { Vec2 }
+import ../world/clock { dawn_begins, dusk_begins, night_begins, ticks_per_day }
+import ../world/continent
+import ../world/migration { Migration }
+import ../world/tricks { Magnet, Tricks }
+
+pub table Lesson | title: Str {
+  magnet         | "A magnet at dusk"
+  sunset         | "A false sunset"
+  stars          | "A turned sky"
+  split          | "A flock divided"
+}
+
+// From `tick`, counted from the lesson's first morning, these tricks apply and this caption shows.
+pub data Stage { tick: Int, tricks: Tricks = Tricks {}, caption: Text }
+
+// A lesson that's under way, or is waiting for its morning. It's about the flock that fledges then.
+pub data Showing { lesson: Lesson, morning: Int, nest: Vec2 }
+
+// The first stage comes once the flock is there to be seen.
+pub const first_tick = 1
+
+const next_dusk = ticks_per_day + dusk_begins
+const next_night = ticks_per_day + night_begins
+const next_dawn = ticks_per_day + dawn_begins
+
+pub fn Showing.new(lesson: Lesson, now: Int) -> Showing {
+  day = clock.day_of(now) + 1
+  Showing { lesson, morning: day * ticks_per_day, nest: migration.nest_on(day) }
+}
+
+// The stage that the lesson has reached, or none before its first.
+pub fn Showing.stage(self, now: Int) -> Stage? {
+  @stages().last_where(stage => @morning + stage.tick <= now)
+}
+
+// Does to the world whatever is due at this tick. Between stages the viewer is free to interfere.
+pub fn Showing.direct(self, edit world: Migration, edit tricks: Tricks) {
+  stage = @stages().first_where(stage => @morning + stage.tick == world.tick) else return
+  tricks = stage.tricks
+  if @lesson == :split and stage.tick == first_tick { world.weather.paint(:haze, @nest) }
+}
+
+pub fn Showing.is_over(self, now: Int) -> Bool {
+  length = match @lesson {
+    :magnet | :sunset => next_dawn
+    :stars => next_dawn + 20
+    :split => ticks_per_day
+  }
+
+  now >= @morning + length
+}
+
+fn Showing.stages(self) -> List<Stage> {
+  // Each trick is turned the way that sends the flock inland, and not out to sea.
+  inland = if @nest.x < continent.size / 2 { -1 } else { 1 }
+  magnet = Tricks { magnet: Magnet { at: @nest, turn: -100 * inland } }
+  match @lesson {
+    :magnet => magnet_at_dusk(magnet)
+    :sunset => false_sunset(Tricks { sunset: 45 * inland })
+    :stars => turned_sky(Tricks { stars: 70 * inland })
+    :split => flock_divided(magnet)
+  }
+}
+
+fn magnet_at_dusk(tricks: Tricks) -> List<Stage> {
+  [
+    Stage {
+      tick: first_tick,
+      tricks,
+      caption: "A magnet lies under a feeding flock, and turns the field.",
+    },
+    Stage {
+      tick: dusk_begins,
+      tricks,
+      caption: "The field and the sunset disagree, so each bird corrects the field.",
+    },
+    Stage {
+      tick: night_begins,
+      caption: "The magnet is gone and every cue is true. But the birds still apply their correction, and the fan bends.",
+    },
+    Stage {
+      tick: dawn_begins,
+      caption: "They land off course, and carry the false correction all day.",
+    },
+    Stage { tick: next_dusk, caption: "An honest dusk. They compare again, and unlearn it." },
+    Stage {
+      tick: next_night,
+      caption: "The fan recovers. It's violet now, since the birds lean on the stars, which never let them down.",
+    },
+  ]
+}
+
+fn false_sunset(tricks: Tricks) -> List<Stage> {
+  [
+    Stage { tick: first_tick, tricks, caption: "Today the sun will set in the wrong place." },
+    Stage {
+      tick: dusk_begins,
+      tricks,
+      caption: "Birds everywhere correct two good compasses to match it.",
+    },
+    Stage {
+      tick: night_begins,
+      caption: "The sunset is long gone, but its lie lives on in the other two compasses. Every fan swings round.",
+    },
+    Stage {
+      tick: dawn_begins,
+      caption: "Nothing can warn them, since the stars and the field agree.",
+    },
+    Stage {
+      tick: next_dusk,
+      caption: "The true sunset is doubted, as the odd one out. It still teaches.",
+    },
+    Stage {
+      tick: next_night,
+      caption: "Most of the error is unlearned, and the fans turn south again.",
+    },
+  ]
+}
+
+fn turned_sky(tricks: Tricks) -> List<Stage> {
+  [
+    Stage {
+      tick: first_tick,
+      caption: "This trick is played in the air, so first the birds get an honest dusk.",
+    },
+    Stage {
+      tick: night_begins + 25,
+      tricks,
+      caption: "The stars turn. Each bird splits the difference between them and the field, and the fans bend at once.",
+    },
+    Stage {
+      tick: next_dusk,
+      tricks,
+      caption: "At dusk they catch the stars out, and correct them.",
+    },
+    Stage { tick: next_night, tricks, caption: "Now they fly true under a false sky." },
+    Stage {
+      tick: next_night + 35,
+      caption: "The stars are put back. The correction has become the error, and the fans bend the other way.",
+    },
+  ]
+}
+
+fn flock_divided(tricks: Tricks) -> List<Stage> {
+  [
+    Stage {
+      tick: first_tick,
+      tricks,
+      caption: "A magnet lies under the flock, and haze will hide the sunset.",
+    },
+    Stage {
+      tick: dusk_begins,
+      tricks,
+      caption: "With no referee, each bird believes the compass that it trusts more.",
+    },
+    Stage {
+      tick: night_begins,
+      caption: "Some corrected the field by the stars, and others the stars by the field. The flock splits in two.",
+    },
+  ]
+}
