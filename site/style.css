@@ -120,14 +120,25 @@ h2 { margin: 0; font-size: 1.2rem; font-weight: 500; }
 .caption.showing { padding: 0.55rem 0.5rem 0.55rem 1rem; border: 1px solid var(--line); border-radius: 0.6rem; background: #070c1ee6; }
 .caption p { margin: 0; font: clamp(0.85rem, 1.3vw, 1.15rem)/1.3 var(--font-heading); color: #f1ecdf; }
 
-/* A narrower window has both panels in one column, and a tall one has them under the map. */
+.help { align-self: start; }
+.about { width: min(38rem, 94vw); max-width: none; background: #0b1226; }
+.panel .about p { margin: 0 0 0.7rem; color: #d3daee; }
+.about .row { margin-bottom: 0.7rem; }
+.about b { font-weight: 500; color: var(--ink); }
+
+/* A narrower window has both panels in one column, with the clock near the top. */
 @media (width < 1150px) {
   main { grid-template: "panels stage" minmax(0, 1fr) "panels tools" auto / 20rem minmax(0, 1fr); }
-  .panels { display: block; grid-area: panels; overflow-y: auto; scrollbar-width: thin; background: #040712a0; }
-  .panel { overflow: visible; background: none; }
+  .panels { grid-area: panels; display: flex; flex-direction: column; gap: 1rem; padding: 1.1rem 1.4rem; overflow-y: auto; scrollbar-width: thin; background: #040712a0; }
+  .panel { display: contents; }
+  .panel > header, .clock { order: -1; }
 }
+
+/* A tall window has that column under the map. */
 @media (width < 1150px) and (orientation: portrait) {
   main { grid-template: "stage" min(100vw, 60dvh) "tools" auto "panels" minmax(0, 1fr) / minmax(0, 1fr); }
-  .panels { display: grid; grid-template-columns: repeat(auto-fit, minmax(19rem, 1fr)); border-top: 1px solid var(--line); }
-  .panel { grid-area: auto; }
+  .panels { padding-inline: max(1.4rem, 50vw - 15rem); border-top: 1px solid var(--line); }
+}
+@media (width < 440px), (width < 780px) and (orientation: landscape) {
+  .tools button { gap: 0.25rem; padding-inline: 0.4rem; font-size: 0.78rem; }
 }

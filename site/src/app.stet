@@ -2,6 +2,7 @@
 import widgets/tooltips { Tooltips }
 import ./page/bird_panel { BirdPanel }
 import ./page/clock_panel { ClockPanel }
+import ./page/help { Help }
 import ./page/legend { Legend }
 import ./page/lesson_panel { Caption, LessonPanel }
 import ./page/map { Stage, Toolbar }
@@ -12,7 +13,7 @@ import ./page/tally_panel { TallyPanel }
 import ./page/tricks_panel { TricksPanel }
 
 view Page() {
-  <main class="dark">
+  <main class="dark" on.keydown={help.press(event)}>
     <Screen/>
     <div class="panels">
       <div class="panel left">
@@ -29,6 +30,7 @@ view Page() {
         if state.report is some(report) { <BirdPanel report={report}/> }
         <TallyPanel/>
         <Legend/>
+        <Help/>
       </div>
     </div>
     <Stage/>

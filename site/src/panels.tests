@@ -174,3 +174,44 @@ test "a lesson can be swapped for another, or ended early" {
   expect tab.is_disabled("Remove tricks") and tab.is_checked("Weather")
   expect tab.texts(css(".caption")) == [""]
 }
+
+test "the keys pause the world, pick a flock, and put the magnet under it" {
+  tab = open_panels()
+  tab.press("p")
+  expect tab.attribute("Pause", "aria-pressed") == "true"
+  tab.press("r")
+  expect tab.is_disabled("Remove tricks")
+
+  expect tab.texts(css(".bird small")) == ["fledged on day 5"]
+  tab.press("n")
+  expect tab.texts(css(".bird small")) == ["fledged on day 4"]
+  expect tab.has_text(css(".story"), "Flying south")
+  tab.press("m")
+  expect tab.has_text(css(".story"), "Misled by a trick on the field")
+
+  tab.press("f")
+  expect tab.attribute("Fast forward", "aria-pressed") == "true"
+}
+
+test "the help opens and closes" {
+  tab = open_panels()
+  tab.click("How it works")
+  expect tab.has_text(role(:dialog), "Each mile costs one unit of fat")
+  tab.click("Close")
+  expect tab.count(role(:dialog)) == 0
+}
+
+test "the map, the tools and the panels fit side by side in any window" {
+  (width, height) = each((1440, 900), (900, 600), (390, 800), (360, 640))
+  tab = open_panels()
+  tab.resize(width, height)
+  (map, tools) = (tab.bounding_box(css("#map")), tab.bounding_box(css(".tools")))
+  for box in [map, tools] {
+    expect box.x >= 0.0 and box.x + box.width <= F64(width) and box.y + box.height <= F64(height)
+    expect tab.bounding_boxes(css(".panel section")).all(panel => not panel.overlaps(box))
+  }
+
+  expect map.width >= 360.0 and not map.overlaps(tools)
+}
+
+test "no run of clicks and keys makes the page panic" { open_panels().run_random_steps(40) }

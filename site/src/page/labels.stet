@@ -9,7 +9,6 @@ const regions: List<Region> = [
   Region { name: "The Nesting Grounds", at: vec2(750, 28) },
   Region { name: "The Sallow Waste", at: vec2(690, 915) },
   Region { name: "The Winter Woods", at: vec2(740, 1365) },
-  Region { name: "Sunset Sea", at: vec2(130, 810) },
 ]
 
 pub view Labels() {

@@ -60,6 +60,13 @@ fn nearest_id(at: Vec2) -> Int? {
 
 pub fn follow_nearest(at: Vec2) { @followed_id = nearest_id(at) }
 
+// The flocks are taken from the newest to the oldest, and then round again.
+pub fn follow_next_flock() {
+  flock = @report?.traveler.flock else 0
+  @followed_id =
+    (@world.travelers.last_where(one => one.flock < flock) else @world.travelers.last())?.id
+}
+
 // When one journey ends, the page takes up the newest.
 fn keep_following() {
   if not @world.travelers.any(one => one.id == @followed_id) {
