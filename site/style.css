@@ -50,7 +50,7 @@ h1 { margin: 0; font-size: 1.75rem; font-weight: 500; letter-spacing: 0.01em; }
 .tools button[aria-pressed="true"] { background: #2b3a73; color: white; }
 
 .dial { margin: 0; }
-.dial div { position: relative; width: min(100%, 17.5rem, 38vh); aspect-ratio: 1; margin: auto; }
+.dial div { position: relative; width: min(100%, 17.5rem, 34vh); aspect-ratio: 1; margin: auto; }
 #dial { display: block; width: 100%; height: 100%; border-radius: 50%; box-shadow: 0 0 0 1px var(--line); touch-action: none; cursor: grab; }
 #dial:active { cursor: grabbing; }
 .dial span { position: absolute; left: 50%; translate: -50%; font: 0.75rem/1 var(--font-heading); pointer-events: none; }

@@ -6,8 +6,10 @@ import ./draw/light { heading }
 import ./helpers { dial_pixel, drag, world_after }
 import ./page/state
 import ./rules/angle
+import ./world/migration { Migration }
 import ./world/report { Report }
 import ./world/stops
+import ./world/traveler { Traveler }
 
 with test_tabs
 
@@ -54,6 +56,12 @@ fn color_of(tab: BrowserTab, at: Vec2) -> TestColor { map_color(tab, F64(at.x), 
 
 fn brightness(color: TestColor) -> Int { color.r + color.g + color.b }
 
+fn followed_in(tab: BrowserTab, world: Migration) -> Traveler {
+  title = tab.texts(css(".bird h2")).join("")
+  world.travelers.first_where(one => title.starts_with("Bird {one.id + 1} "))
+    else panic("the page follows a bird")
+}
+
 test "birds are bright where they are, and leave a blue-green trail back to their roost" {
   set_time_limit(12m)
   tab = open_world()
@@ -65,6 +73,45 @@ test "birds are bright where they are, and leave a blue-green trail back to thei
   nest = stops.nesting_grounds[2].at
   (behind, beside) = (color_of(tab, nest + vec2(0, 40)), color_of(tab, nest + vec2(90, 40)))
   expect behind.b > 150 and behind.b > behind.r + 40 and brightness(beside) < 150
+}
+
+test "misled birds leave red trails, and the followed one has a ring and a white trail" {
+  set_time_limit(12m)
+  tab = open_world(height: 760)
+  world = world_after(1)
+  strokes = world.trails.sheets.flat_map(sheet => sheet.strokes)
+  misled = strokes.filter(stroke => stroke.steering.error > 40 and stroke.to.y < 350)
+  expect List.filled_by(10, k => color_of(tab, misled[k * misled.size / 10].to)).count(is_red) >= 7
+
+  followed = followed_in(tab, world)
+  path = strokes.filter(stroke => stroke.bird == u32.wrap(followed.id))
+  expect color_of(tab, path[20].to).r > 130
+  expect color_of(tab, followed.was_at + vec2(16, 0)).g > 130
+  expect color_of(tab, followed.was_at + vec2(30, 0)).g < 80
+}
+
+test "the sunset glows on the sea from the side that it's slid to" {
+  set_time_limit(12m)
+  tab = open_world()
+  (north, south) = (vec2(0, 60), vec2(60, 1440))
+  tab.type("Slide the sunset", "45")
+  skip(tab, 10s)
+  expect tint(tab, north).r > tint(tab, south).r + 30
+
+  tab.type("Slide the sunset", "-45")
+  skip(tab, 0s)
+  expect tint(tab, south).r > tint(tab, north).r + 30
+}
+
+test "the world outlives the GPU, and is drawn again when that comes back" {
+  set_time_limit(12m)
+  tab = open_world()
+  tab.set_gpu_drawing(false)
+  tab.lose_gpu(missing_for: 1s)
+  skip(tab, 5s)
+  expect tab.texts(css(".clock h2")) == ["Day 8, day"]
+  trail = color_of(tab, stops.nesting_grounds[2].at + vec2(0, 40))
+  expect trail.b > 130 and trail.b > trail.r + 40
 }
 
 // The mean color of a short line from north to south.
@@ -97,7 +144,7 @@ test "painted on the open sea, haze is golden, cloud is pale blue and an aurora 
 
 fn is_red(color: TestColor) -> Bool { color.r > 120 and color.r > color.g + 50 }
 
-test "the magnet can be dragged, turned and removed" {
+test "the magnet and its field lines can be dragged, turned and removed" {
   set_time_limit(12m)
   tab = open_world()
   tab.set_gpu_drawing(false)
@@ -106,6 +153,7 @@ test "the magnet can be dragged, turned and removed" {
   drag(tab, vec2(630, 600), sea)
   skip(tab, 0s)
   expect is_red(color_of(tab, sea + red_end)) and not is_red(color_of(tab, sea - red_end))
+  expect tint(tab, sea + vec2(0, -55)).g > tint(tab, sea + vec2(-150, 0)).g + 15
 
   tab.type("Turn the magnet", "-90")
   skip(tab, 0s)
@@ -131,8 +179,7 @@ test "the dial shows the sun, the pole star and a needle for each cue that the b
   tab.set_gpu_drawing(false)
   tab.click("Pause")
   world = world_after(1)
-  followed = world.travelers.first_where(one => tab.has_text(css(".bird h2"), "Bird {one.id + 1} "))
-    else panic("the page follows a bird")
+  followed = followed_in(tab, world)
   report = Report.on(followed, world, state.opening_tricks)
   stars = heading(angle.to_radians(report.needle(:stars) else panic("the night is clear")))
   field = heading(angle.to_radians(report.needle(:field) else panic("there's no aurora")))
@@ -150,4 +197,10 @@ test "the dial shows the sun, the pole star and a needle for each cue that the b
   expect not is_green(dial_color(tab, field * 0.38))
   expect is_amber(dial_color(tab, vec2(0, -1))) and not is_amber(dial_color(tab, vec2(-1, 0)))
   expect brightness(dial_color(tab, dome.pole_star.perpendicular())) > 600
+
+  tab.click("Cloud")
+  drag(tab, followed.at(), followed.at())
+  skip(tab, 0s)
+  expect not is_violet(dial_color(tab, stars.perpendicular() * 0.44))
+  expect brightness(dial_color(tab, dome.pole_star.perpendicular())) < 500
 }

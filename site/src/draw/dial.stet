@@ -41,6 +41,7 @@ pub fn draw(
   light = Light.at(time, tricks)
   sunset = heading(F32(tricks.sunset + 90).to_radians())
   depths = weather_depths(weather, report.traveler.at())
+  unveiled = through(light, depths)
   facing = heading(angle.to_radians(report.traveler.bird.heading))
   spread: F32 = if report.traveler.is_flying() { 1 } else { 0 }
 
@@ -50,7 +51,7 @@ pub fn draw(
       at = fragment.position_2d()
       sky = veils.over(
         veils.color_at(at * 150, depths, light),
-        dome.color_at(at, light, sunset, pixel),
+        dome.color_at(at, unveiled, sunset, pixel),
       )
       framed = sky.mix(rim(at, pixel), smoothstep(1 - pixel, 1 + pixel, at.length()))
       glow.develop(with_sun(framed, at - sunset, light, pixel))
@@ -78,6 +79,12 @@ pub fn draw(
 // The weather over the bird fills its whole sky, and thickens quickly once it hides a cue.
 fn weather_depths(weather: Weather, at: Vec2) -> Rgb {
   rgb(weather.depth(:haze, at), weather.depth(:cloud, at), weather.depth(:aurora, at)) * 4
+}
+
+// What's left of the afterglow behind haze, and of the stars behind cloud.
+fn through(light: Light, depths: Rgb) -> Light {
+  dusk = light.dusk * smoothstep(12, -12, depths.r)
+  Light { ..light, dusk, starlight: light.starlight * smoothstep(12, -12, depths.g) }
 }
 
 // The rim is ruled in true directions, which no trick moves.
