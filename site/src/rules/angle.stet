@@ -32,6 +32,7 @@ pub fn gap(a: Angle, b: Angle) -> Int { Int(turn(a, b)).abs() }
 // A direction on the shorter arc between two others, which is nearer to the heavier one.
 pub fn blend(a: Angle, a_weight: Weight, b: Angle, b_weight: Weight) -> Angle {
   claim gap(a, result) + gap(result, b) == gap(a, b)
+  claim if gap(a, b) * b_weight >= a_weight + b_weight { result != a }
   claim if a_weight >= b_weight { gap(a, result) <= gap(result, b) }
   claim if a_weight <= b_weight { gap(result, b) <= gap(a, result) + 1 }
 
@@ -41,6 +42,7 @@ pub fn blend(a: Angle, a_weight: Weight, b: Angle, b_weight: Weight) -> Angle {
 // The part of a turn that falls to one of two weights, rounded toward nothing.
 fn share(whole: Angle, weight: Weight, other: Weight) -> Int {
   claim min(whole, 0) <= result <= max(whole, 0)
+  claim if whole.abs() * weight >= weight + other { result != 0 }
   claim if weight <= other { 2 * result.abs() <= whole.abs() }
   claim if weight >= other { 2 * result.abs() >= whole.abs() - 1 }
 

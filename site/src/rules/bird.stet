@@ -1,8 +1,8 @@
 // One bird's day: it feeds, compares its compasses at dusk, flies through the night and lands at
 // dawn. `step` is the only way to change a Bird, so its claims cover a bird's whole life.
 import ./angle { Angle }
-import ./body { Body, Place }
-import ./mind { Mind, Opinion }
+import ./body { Body, Place, mile }
+import ./mind { Mind, Opinion, after_comparing }
 import ./senses { Conditions, Cue, Phase, Senses, Sky }
 
 pub const miles_per_step = 2
@@ -43,12 +43,24 @@ pub fn Bird.step(edit self, around: Surroundings) {
     if not around.conditions.shows(cue) { @mind.compass(cue) == old @mind.compass(cue) }
   }
 
+  // When it does learn, it's by comparing what it senses, so mind_proofs.stet's rules apply.
+  claim if not old @body.is_flying and around.conditions.phase == :dusk {
+    @mind == after_comparing(old @mind, senses.sense(around.sky, around.conditions))
+  }
+
   // It gains fat only while it stays still on the ground, and moves only by spending some.
   claim if @body.fat > old @body.fat { not old @body.is_flying and @body.at == old @body.at }
   claim {
     miles = @body.miles_flown - old @body.miles_flown
     0 <= miles <= miles_per_step
       and (if miles == 0 { @body.at == old @body.at } else { @body.fat == old @body.fat - miles })
+  }
+
+  // It never gets farther than the miles that it has paid for.
+  claim {
+    paces = (@body.miles_flown - old @body.miles_flown) * mile
+    (east, south) = (@body.at.east - old @body.at.east, @body.at.south - old @body.at.south)
+    east * east + south * south <= paces * paces
   }
 
   @senses = senses.sense(around.sky, around.conditions)

@@ -46,6 +46,11 @@ pub fn Mind.compass(self, cue: Cue) -> Compass {
 
 // Where one compass puts south, once it's corrected.
 pub fn Mind.needle(self, cue: Cue, senses: Senses) -> Angle? {
+  claim (result is none) == (senses.reading(cue) is none)
+  claim if result is some(south) and senses.reading(cue) is some(reading) {
+    angle.turn(reading, south) == @compass(cue).correction
+  }
+
   angle.wrap((try senses.reading(cue)) + @compass(cue).correction)
 }
 
@@ -84,6 +89,8 @@ pub fn Mind.teacher_of(self, pupil: Cue, senses: Senses) -> Cue? {
     teacher != pupil and senses.has(teacher) and senses.has(pupil)
   }
 
+  claim if pupil != :sunset and senses.has(pupil) and senses.has(:sunset) { result == Cue.sunset }
+
   if pupil == :sunset or not senses.has(pupil) { return none }
   if senses.has(:sunset) { return Cue.sunset }
   if not senses.has(:stars) or not senses.has(:field) { return none }
@@ -105,6 +112,12 @@ pub fn Mind.compare(edit self, senses: Senses) {
     stars: @revised(:stars, senses),
     field: @revised(:field, senses),
   }
+}
+
+pub spec fn after_comparing(before: Mind, senses: Senses) -> Mind {
+  var after = before
+  after.compare(senses)
+  after
 }
 
 fn Mind.revised(self, cue: Cue, senses: Senses) -> Compass {

@@ -1,13 +1,7 @@
 // The rules of a Mind that compare two minds, or one mind before and after it learns.
 import ./angle { gap }
-import ./mind { Mind, full_trust, least_trust }
+import ./mind { Mind, after_comparing, full_trust, least_trust, tolerance }
 import ./senses { Cue, Senses }
-
-spec fn after_comparing(before: Mind, senses: Senses) -> Mind {
-  var after = before
-  after.compare(senses)
-  after
-}
 
 // Two birds that differ only in compasses that they can't read steer alike, and learn alike.
 pub proof fn hidden_compasses_have_no_say(a: Mind, b: Mind, senses: Senses, cue: Cue) {
@@ -40,12 +34,14 @@ pub proof fn trust_follows_agreement(before: Mind, senses: Senses, cue: Cue) {
   claim if is_checked and not is_backed { now < was or now == least_trust }
 }
 
-// A lesson never turns a needle away from its teacher.
+// A lesson never turns a needle away from its teacher, and always turns one that disagrees toward
+// it.
 pub proof fn lessons_close_the_gap(before: Mind, senses: Senses, pupil: Cue) {
   claim if before.teacher_of(pupil, senses) is some(teacher)
       and before.needle(teacher, senses) is some(goal)
       and before.needle(pupil, senses) is some(was)
       and after_comparing(before, senses).needle(pupil, senses) is some(now) {
     gap(now, goal) <= gap(was, goal)
+      and (if gap(was, goal) > tolerance { gap(now, goal) < gap(was, goal) })
   }
 }

@@ -55,6 +55,9 @@ pub fn sense(sky: Sky, conditions: Conditions) -> Senses {
   claim if conditions.has_haze or conditions.phase != :dusk { result.sunset is none }
   claim if conditions.has_cloud or conditions.phase == :day { result.stars is none }
   claim if conditions.has_aurora { result.field is none }
+  claim if conditions == Conditions { phase: :dusk } {
+    every cue: Cue { result.has(cue) }
+  }
 
   Senses {
     sunset: if conditions.shows(:sunset) { sky.sunset } else { none },

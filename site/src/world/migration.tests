@@ -1,4 +1,5 @@
 import shading { vec2 }
+import ./continent
 import ./tricks { Magnet }
 
 fn run_until(edit migration: Migration, day: Int, time: Int, tricks: Tricks = Tricks {}) {
@@ -108,4 +109,22 @@ test "in ordinary weather, most birds still arrive" {
   run_until(edit migration, 30, 0)
   tally = migration.tally
   expect tally.arrived > 1700 and (tally.drowned + tally.stayed) * 20 < tally.arrived
+}
+
+test "whatever the tricks, the birds don't pile up, none rests on water and all are counted" {
+  (sunset, stars) = each((-90, 180), (90, -120), (0, 180))
+  set_time_limit(5m)
+  var migration = Migration(has_weather: true)
+  magnet = Magnet { at: vec2(630, 600), turn: stars }
+  run_until(edit migration, 16, 20, tricks: Tricks { sunset, stars, magnet })
+  (tally, travelers) = (migration.tally, migration.travelers)
+  expect travelers.all(one => one.is_flying() or (continent.is_land(one.at()) and one.flock > 2))
+  expect tally.fledged == travelers.size + tally.arrived + tally.stayed + tally.drowned
+}
+
+test "a sunset that's kept a quarter turn wrong drives birds out to sea, where they're lost" {
+  var migration = Migration()
+  run_until(edit migration, 16, 20, tricks: Tricks { sunset: 90 })
+  expect migration.tally.drowned > 100
+  expect migration.endings.all(ending => (ending.fate == :drowned) != continent.is_land(ending.at))
 }
