@@ -38,7 +38,7 @@ fn map_color(tab: BrowserTab, x: F64, y: F64) -> TestColor {
   tab.color_at(css("#screen"), map.x + x / 1500.0 * map.width, map.y + y / 1500.0 * map.height)
 }
 
-test "the desert, the forest and the sea are in their places, and arrivals glow gold" {
+test "by day the land and the sea are in their places, a flock rests, and arrivals glow gold" {
   set_time_limit(12m)
   tab = open_world()
   skip(tab, 5500ms)  // It's now day.
@@ -47,7 +47,13 @@ test "the desert, the forest and the sea are in their places, and arrivals glow 
   expect desert.r > forest.r + 10 and forest.g > forest.r + 10
   expect gulf.b > gulf.g > gulf.r and gulf.r < desert.r - 20
 
-  arrival = world_after(56).endings.last() else panic("some birds arrived this morning")
+  world = world_after(56)
+  fledgling = world.travelers.last() else panic("a flock fledged this morning")
+  expect color_of(tab, fledgling.at()).g > 190
+
+  // This one arrived long enough ago that only its ember is left, and not its ripple.
+  arrival = world.endings.last_where(ending => ending.tick < world.tick - 35)
+    else panic("some birds have arrived")
   ember = color_of(tab, arrival.at)
   expect arrival.fate == :arrived and ember.r > 150 and ember.r > ember.b + 20
 }
