@@ -115,7 +115,7 @@ test "the world outlives the GPU, and is drawn again when that comes back" {
   tab.set_gpu_drawing(false)
   tab.lose_gpu(missing_for: 1s)
   skip(tab, 5s)
-  expect tab.texts(css(".clock h2")) == ["Day 8, day"]
+  expect tab.texts(css(".clock h2")) == ["Day 8, daylight"]
   trail = color_of(tab, stops.nesting_grounds[2].at + vec2(0, 40))
   expect trail.b > 130 and trail.b > trail.r + 40
 }

@@ -96,7 +96,7 @@ test "a correction outlasts the trick that taught it, until the next dusk" {
   learned = tab.texts(css(".gauge.cue-field .large"))
   tab.click("Remove tricks")
   wait(7s)
-  expect tab.texts(css(".clock h2")) == ["Day 8, day"]
+  expect tab.texts(css(".clock h2")) == ["Day 8, daylight"]
   expect learned.size == 1 and tab.texts(css(".gauge.cue-field .large")) == learned
 
   wait(5s)

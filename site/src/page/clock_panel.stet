@@ -4,6 +4,10 @@ import ../rules/senses { Phase }
 import ../world/clock
 import ./state { Pace }
 
+fn name_of(phase: Phase) -> Str {
+  if phase == :day { "daylight" } else { phase.name }
+}
+
 table doings(phase: Phase) -> Str {
   :day   => "Birds are feeding. Set up a trick now."
   :dusk  => "Birds are comparing their compasses."
@@ -23,7 +27,7 @@ pub view ClockPanel() {
 
   <section class="clock" aria-label="Time">
     <div class="row">
-      <h2>"Day {clock.day_of(state.world.tick) + 1}, {@phase.name}"</h2>
+      <h2>"Day {clock.day_of(state.world.tick) + 1}, {name_of(@phase)}"</h2>
       <div class="segmented end" role="group" aria-label="Pace">
         for pace in Pace.all {
           <button
