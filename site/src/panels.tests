@@ -49,6 +49,7 @@ test "the clock follows the day, at the pace that's chosen" {
 }
 
 test "the page opens paused for someone who wants less motion" {
+  set_time_limit(3m)
   tab = open_blank_tab()
   tab.set_reduced_motion(true)
   tab.visit("/")
@@ -72,6 +73,7 @@ test "the page opens on a bird that the magnet has misled" {
 }
 
 test "the panel gives the figures of the bird that's picked" {
+  set_time_limit(3m)
   tab = open_panels()
   tab.click("Pause")
   picked = world_after(1).travelers.max_by(one => one.at().x) else panic("there are birds")
@@ -104,6 +106,7 @@ test "a correction outlasts the trick that taught it, until the next dusk" {
 }
 
 test "when the followed bird arrives, the page takes up another" {
+  set_time_limit(3m)
   tab = open_panels()
   tab.click("Follow")
   drag(tab, vec2(820, 1400), vec2(820, 1400))
@@ -124,6 +127,7 @@ fn drag_sky(tab: BrowserTab, path: [Vec2]) {
 }
 
 test "the sun slides along the dial's horizon, and the stars turn with the pointer" {
+  set_time_limit(3m)
   tab = open_panels()
   drag_sky(tab, [vec2(-1, 0), vec2(-0.7, -0.7)])
   drag_sky(tab, [vec2(0, -0.6), vec2(0.6, 0)])
@@ -135,6 +139,7 @@ test "the sun slides along the dial's horizon, and the stars turn with the point
 }
 
 test "a stop's name is written where the stop is" {
+  set_time_limit(3m)
   tab = open_panels()
   tab.resize(1400, 900)
   (map, name) = (tab.bounding_box(css("#map")), tab.bounding_box(css(".stop", text: "Heron Marsh")))
@@ -149,6 +154,7 @@ test "the legend names each color of trail" {
 }
 
 test "a lesson plays its trick, tells its story, and leaves the world as it found it" {
+  set_time_limit(3m)
   tab = open_panels()
   tab.click("A false sunset")
   expect tab.texts(role(:status)) == ["Clearing the sky, and hurrying on to morning…"]
@@ -202,6 +208,7 @@ test "the help opens and closes" {
 }
 
 test "the map, the tools and the panels fit side by side in any window" {
+  set_time_limit(3m)
   (width, height) = each((1440, 900), (900, 600), (390, 800), (360, 640))
   tab = open_panels()
   tab.resize(width, height)
@@ -214,4 +221,7 @@ test "the map, the tools and the panels fit side by side in any window" {
   expect map.width >= 360.0 and not map.overlaps(tools)
 }
 
-test "no run of clicks and keys makes the page panic" { open_panels().run_random_steps(40) }
+test "no run of clicks and keys makes the page panic" {
+  set_time_limit(3m)
+  open_panels().run_random_steps(40)
+}

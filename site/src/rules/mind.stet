@@ -151,6 +151,11 @@ fn Mind.next_trust(self, cue: Cue, senses: Senses) -> Trust {
 }
 
 pub fn Mind.agree(self, a: Cue, b: Cue, senses: Senses) -> Bool {
+  claim result
+    == (@needle(a, senses) is some(one)
+      and @needle(b, senses) is some(other)
+      and Int(angle.turn(one, other)).abs() <= 12 * angle.degree)
+
   (some(first), some(second)) = (@needle(a, senses), @needle(b, senses)) else return false
   gap(first, second) <= tolerance
 }
