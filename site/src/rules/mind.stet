@@ -89,7 +89,14 @@ pub fn Mind.teacher_of(self, pupil: Cue, senses: Senses) -> Cue? {
     teacher != pupil and senses.has(teacher) and senses.has(pupil)
   }
 
+  claim if pupil == :sunset { result is none }
   claim if pupil != :sunset and senses.has(pupil) and senses.has(:sunset) { result == Cue.sunset }
+
+  // The field wins a tie.
+  claim if not senses.has(:sunset) and senses.has(:stars) and senses.has(:field) {
+    (result == Cue.stars) == (pupil == :field and @stars.trust > @field.trust)
+      and (result == Cue.field) == (pupil == :stars and @field.trust >= @stars.trust)
+  }
 
   if pupil == :sunset or not senses.has(pupil) { return none }
   if senses.has(:sunset) { return Cue.sunset }

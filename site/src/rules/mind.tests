@@ -44,6 +44,17 @@ test "a dusk with no sunset can't undo an error that both night compasses share"
   expect error(mind, clear_night) == before
 }
 
+test "nor can it when the bird misreads them, and they never quite agree" {
+  (stars_trust, field_trust) = each((900, 500), (500, 900))
+  var mind = Mind(800, stars_trust, field_trust)
+  spend_dusk(edit mind, Senses { ..clear_dusk, sunset: degrees(50) })
+  leader = if stars_trust > field_trust { Cue.stars } else { Cue.field }
+  learned = mind.compass(leader).correction
+  spend_dusk(edit mind, Senses { stars: degrees(1), field: degrees(-1) })
+  expect mind.compass(leader).correction == learned
+  expect 48 <= error(mind, clear_night) <= 51
+}
+
 test "a bird gets used to turned stars, and errs the other way when they're put back" {
   var mind = Mind(800, 800, 800)
   turned = Senses { stars: degrees(60), field: 0 }
@@ -60,6 +71,12 @@ test "without a sunset, the more trusted compass teaches the other" {
   spend_dusk(edit field_reader, Senses { stars: 0, field: degrees(60) })
   expect star_reader.stars.correction == 0 and to_degrees(star_reader.field.correction) <= -58
   expect field_reader.field.correction == 0 and to_degrees(field_reader.stars.correction) >= 58
+}
+
+test "if it trusts them equally, the field teaches" {
+  var mind = Mind(800, 700, 700)
+  spend_dusk(edit mind, Senses { stars: 0, field: degrees(60) })
+  expect mind.field.correction == 0 and to_degrees(mind.stars.correction) >= 58
 }
 
 test "whatever a bird has been through, a few true dusks set it right" (past: List<Senses>) {

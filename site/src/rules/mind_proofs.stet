@@ -1,5 +1,5 @@
 // The rules of a Mind that compare two minds, or one mind before and after it learns.
-import ./angle { gap }
+import ./angle { Angle, degree, gap }
 import ./mind { Mind, after_comparing, full_trust, least_trust, tolerance }
 import ./senses { Cue, Senses }
 
@@ -24,6 +24,44 @@ pub proof fn corrections_last_until_contradicted(before: Mind, senses: Senses, c
   claim after_comparing(before, senses).compass(cue).correction == before.compass(cue).correction
 }
 
+// A compass that teaches keeps its own correction exactly, and so does any other with no teacher,
+// however far apart the needles are.
+pub proof fn only_pupils_are_corrected(before: Mind, senses: Senses, cue: Cue) {
+  spec teaches = any pupil: Cue { before.teacher_of(pupil, senses) == cue }
+  claim if teaches or before.teacher_of(cue, senses) is none {
+    after_comparing(before, senses).compass(cue).correction == before.compass(cue).correction
+  }
+}
+
+// A bird has no way to know the true south, so it can't drift back to it. If every needle that it
+// can read is near some direction, however false, then each still is after it has compared them.
+pub proof fn a_shared_error_is_kept(before: Mind, senses: Senses, cue: Cue, error: Angle, spread: Int) {
+  require spread < 90 * degree
+  require every seen: Cue {
+    if before.needle(seen, senses) is some(was) { gap(error, was) <= spread }
+  }
+
+  claim if after_comparing(before, senses).needle(cue, senses) is some(now) {
+    gap(error, now) <= spread
+  }
+
+  only_pupils_are_corrected(before, senses, cue)
+  lessons_close_the_gap(before, senses, cue)
+  if before.teacher_of(cue, senses) is some(teacher)
+      and before.needle(teacher, senses) is some(goal)
+      and before.needle(cue, senses) is some(was)
+      and after_comparing(before, senses).needle(cue, senses) is some(now) {
+    between_is_as_near(error, spread, was, now, goal)
+  }
+}
+
+proof fn between_is_as_near(center: Angle, spread: Int, from: Angle, between: Angle, to: Angle) {
+  require gap(center, from) <= spread and gap(center, to) <= spread and spread < 90 * degree
+  require gap(from, between) + gap(between, to) == gap(from, to)
+
+  claim gap(center, between) <= spread
+}
+
 // Trust rises when a compass agrees with another, and falls when it's checked and agrees with none.
 pub proof fn trust_follows_agreement(before: Mind, senses: Senses, cue: Cue) {
   spec was = before.compass(cue).trust
@@ -34,14 +72,14 @@ pub proof fn trust_follows_agreement(before: Mind, senses: Senses, cue: Cue) {
   claim if is_checked and not is_backed { now < was or now == least_trust }
 }
 
-// A lesson never turns a needle away from its teacher, and always turns one that disagrees toward
-// it.
+// A lesson never turns a needle away from its teacher or past it, and always turns one that
+// disagrees toward it.
 pub proof fn lessons_close_the_gap(before: Mind, senses: Senses, pupil: Cue) {
   claim if before.teacher_of(pupil, senses) is some(teacher)
       and before.needle(teacher, senses) is some(goal)
       and before.needle(pupil, senses) is some(was)
       and after_comparing(before, senses).needle(pupil, senses) is some(now) {
-    gap(now, goal) <= gap(was, goal)
+    gap(was, now) + gap(now, goal) == gap(was, goal)
       and (if gap(was, goal) > tolerance { gap(now, goal) < gap(was, goal) })
   }
 }

@@ -66,6 +66,19 @@ test "a slid sunset bends the flight of a night in which it can't be seen" {
   expect 42 < course_on(edit migration, 0) < 52
 }
 
+test "a false sunset's lesson outlasts a hazy dusk, and is only undone by a clear one" {
+  var migration = Migration()
+  run_until(edit migration, 0, clock.night_begins, tricks: Tricks { sunset: 50 })
+  misled = course_on(edit migration, 0)
+
+  run_until(edit migration, 1, 30)
+  for at in migration.travelers.map(one => one.at()) { migration.weather.paint(:haze, at) }
+  expect misled > 42 and (course_on(edit migration, 1) - misled).abs() <= 2
+
+  migration.weather.set_changeable(false)
+  expect course_on(edit migration, 2).abs() < 5
+}
+
 test "turned stars bend a flight at once, are corrected at dusk, and are missed when put back" {
   var migration = Migration()
   turned = Tricks { stars: -60 }
