@@ -1,6 +1,6 @@
 // One bird's day: it feeds, compares its compasses at dusk, flies through the night and lands at
 // dawn. `step` is the only way to change a Bird, so its claims cover a bird's whole life.
-import ./angle { Angle }
+import ./angle { Angle, degree, gap }
 import ./body { Body, Place, mile }
 import ./mind { Mind, Opinion, after_comparing }
 import ./senses { Conditions, Cue, Phase, Senses, Sky }
@@ -37,6 +37,8 @@ pub fn Bird.new(at: Place, mind: Mind, leaning: Angle) -> Bird {
 }
 
 pub fn Bird.step(edit self, around: Surroundings) {
+  claim @senses == senses.sense(around.sky, around.conditions)
+
   // It learns only on the ground at dusk, so what it has learned outlasts whatever taught it.
   claim if old @body.is_flying or around.conditions.phase != :dusk { @mind == old @mind }
   claim every cue: Cue {
@@ -46,6 +48,16 @@ pub fn Bird.step(edit self, around: Surroundings) {
   // When it does learn, it's by comparing what it senses, so mind_proofs.stet's rules apply.
   claim if not old @body.is_flying and around.conditions.phase == :dusk {
     @mind == after_comparing(old @mind, senses.sense(around.sky, around.conditions))
+  }
+
+  // What it has learned steers it. Alone by night, it turns toward its corrected south, give or
+  // take its leaning.
+  claim if old @body.is_flying
+      and not (old self).seeks_land(around.conditions.phase)
+      and around.calls is none
+      and @mind.opinion(@senses) is some(own) {
+    goal = angle.wrap(own.south + @leaning)
+    gap(@heading, goal) < gap(old @heading, goal) or gap(@heading, goal) < degree
   }
 
   // It gains fat only while it stays still on the ground, and moves only by spending some.
@@ -126,5 +138,18 @@ pub proof fn hidden_cues_change_nothing(bird: Bird, around: Surroundings, tricke
   claim if after_step(bird, around) is some(plain)
       and after_step(bird, Surroundings { ..around, sky: tricked }) is some(fooled) {
     plain == fooled
+  }
+}
+
+// Nor does its flight depend on what it sensed a moment ago, or on its correction and trust for a
+// cue that's hidden now.
+pub proof fn only_present_cues_steer(a: Bird, b: Bird, around: Surroundings) {
+  require a.body == b.body and a.leaning == b.leaning and a.heading == b.heading
+  require every cue: Cue {
+    if around.conditions.shows(cue) { a.mind.compass(cue) == b.mind.compass(cue) }
+  }
+
+  claim if after_step(a, around) is some(one) and after_step(b, around) is some(other) {
+    one.body == other.body and one.heading == other.heading
   }
 }

@@ -35,7 +35,13 @@ pub proof fn only_pupils_are_corrected(before: Mind, senses: Senses, cue: Cue) {
 
 // A bird has no way to know the true south, so it can't drift back to it. If every needle that it
 // can read is near some direction, however false, then each still is after it has compared them.
-pub proof fn a_shared_error_is_kept(before: Mind, senses: Senses, cue: Cue, error: Angle, spread: Int) {
+pub proof fn a_shared_error_is_kept(
+  before: Mind,
+  senses: Senses,
+  cue: Cue,
+  error: Angle,
+  spread: Int,
+) {
   require spread < 90 * degree
   require every seen: Cue {
     if before.needle(seen, senses) is some(was) { gap(error, was) <= spread }

@@ -52,9 +52,10 @@ pub fn sense(sky: Sky, conditions: Conditions) -> Senses {
     result.reading(cue) == if conditions.shows(cue) { some(sky.reading(cue)) } else { none }
   }
 
-  claim if conditions.has_haze or conditions.phase != :dusk { result.sunset is none }
-  claim if conditions.has_cloud or conditions.phase == :day { result.stars is none }
-  claim if conditions.has_aurora { result.field is none }
+  // These say just when each cue is hidden, without relying on `shows`.
+  claim (result.sunset is none) == (conditions.has_haze or conditions.phase != :dusk)
+  claim (result.stars is none) == (conditions.has_cloud or conditions.phase is :dawn | :day)
+  claim (result.field is none) == conditions.has_aurora
   claim if conditions == Conditions { phase: :dusk } {
     every cue: Cue { result.has(cue) }
   }
