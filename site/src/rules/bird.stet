@@ -123,7 +123,7 @@ fn Bird.turn_toward(edit self, goal: Angle?) {
   if goal is some(direction) { @heading = angle.blend(@heading, 5, direction, 1) }
 }
 
-fn after_step(before: Bird, around: Surroundings) -> Bird? {
+pub fn after_step(before: Bird, around: Surroundings) -> Bird? {
   var after = before
   after.step(around)
   after

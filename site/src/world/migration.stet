@@ -30,6 +30,8 @@ pub fn Migration.new(has_weather: Bool = false) -> Migration {
 }
 
 pub fn Migration.step(edit self, tricks: Tricks) {
+  claim every one in @travelers { one.sensed_fairly(@weather, old @tick) }
+
   if clock.time_of_day(@tick) == 0 { @begin_day() }
   @weather.step(@tick)
 

@@ -1,6 +1,9 @@
 import shading { vec2 }
+import ../rules/senses { Cue }
 import ./continent
+import ./report { Report }
 import ./tricks { Magnet }
+import ./weather { Kind }
 
 fn run_until(edit migration: Migration, day: Int, time: Int, tricks: Tricks = Tricks {}) {
   while migration.tick < day * clock.ticks_per_day + time { migration.step(tricks) }
@@ -105,6 +108,54 @@ test "a flock under haze is safe from a false sunset" {
   run_until(edit tricked, 1, 0, tricks: Tricks { sunset: 60 })
   run_until(edit left_alone, 1, 0)
   expect tricked == left_alone
+}
+
+// A world whose first flock spends its first day and night under one kind of weather.
+fn overcast(kind: Kind) -> Migration {
+  var migration = Migration()
+  for k in 0..18 {
+    migration.weather.paint(kind, nest_on(0) + vec2(F32(k % 3) * 90 - 120, F32(k / 3) * 60))
+  }
+
+  migration
+}
+
+table trick_on(cue: Cue) -> Tricks {
+  :sunset => Tricks { sunset: 60 }
+  :stars  => Tricks { stars: 60 }
+  :field  => Tricks { magnet: Magnet { at: nest_on(0), turn: 60 } }
+}
+
+test "each kind of weather keeps a flock from a trick on its own cue, and from no other" {
+  (kind, hidden) = each((Kind.haze, Cue.sunset), (Kind.cloud, Cue.stars), (Kind.aurora, Cue.field))
+  var left_alone = overcast(kind)
+  run_until(edit left_alone, 0, clock.dawn_begins)
+  for cue in Cue.all {
+    var tricked = overcast(kind)
+    run_until(edit tricked, 0, clock.dawn_begins, tricks: trick_on(cue))
+    expect (tricked == left_alone) == (cue == hidden)
+  }
+}
+
+test "a trail is colored by the cue that the weather leaves" {
+  (kind, stars, field) = each((Kind.cloud, F32(0), F32(1)), (Kind.aurora, F32(1), F32(0)))
+  var migration = overcast(kind)
+  run_until(edit migration, 0, 150)
+  strokes = migration.trails.sheets.flat_map(sheet => sheet.strokes)
+  expect strokes.size > 1000
+  expect strokes.all(stroke => stroke.steering.stars == stars and stroke.steering.field == field)
+}
+
+// The flock is well inside the weather, since a report is made before the edges next drift.
+test "a report gives the senses that the bird goes on to use" {
+  var migration = overcast(each(Kind.haze, Kind.cloud, Kind.aurora))
+  tricks = Tricks { sunset: 20, stars: -15, magnet: Magnet { at: nest_on(0), turn: 10 } }
+  migration.step(tricks)
+  while migration.tick < clock.dawn_begins + 2 {
+    reported = migration.travelers.map(one => Report.on(one, migration, tricks).senses)
+    migration.step(tricks)
+    expect migration.travelers.map(one => one.bird.senses) == reported
+  }
 }
 
 test "a magnet under haze splits a flock, by which compass each bird trusts more" {

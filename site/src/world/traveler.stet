@@ -72,8 +72,23 @@ pub fn Traveler.seen_at(self, progress: F32) -> Vec2 { @was_at.mix(@at(), progre
 
 pub fn Traveler.is_flying(self) -> Bool { @bird.body.is_flying }
 
+// In its last step, the bird sensed just the cues that the hour and the weather over it allowed.
+pub spec fn Traveler.sensed_fairly(self, weather: Weather, tick: Int) -> Bool {
+  (senses, phase) = (@bird.senses, clock.phase_of(tick))
+  senses.has(:sunset) == (phase == :dusk and not weather.hangs_over(@was_at, :haze))
+    and senses.has(:stars) == (phase is :dusk | :night and not weather.hangs_over(@was_at, :cloud))
+    and senses.has(:field) == not weather.hangs_over(@was_at, :aurora)
+}
+
 // Returns the bird's fate, if its journey ends with this tick.
 pub fn Traveler.step(edit self, scene: Scene) -> Fate? {
+  // One step is all that happens to the bird, so bird.stet's rules hold on the map too.
+  claim if bird.after_step(old @bird, (old self).surroundings(scene)) is some(stepped) {
+    @bird == stepped
+  }
+
+  claim identical(@was_at, (old self).at()) and @sensed_fairly(scene.weather, scene.tick)
+
   was_flying = @is_flying()
   @was_at = @at()
   @bird.step(@surroundings(scene))
@@ -136,4 +151,26 @@ fn Traveler.landfall(self) -> Angle? {
 
   // A bird can't turn tightly enough to hit its perch exactly, and would circle it until it fell.
   if way.length() < 9 { none } else { angle.from_radians((-way.x).atan2(way.y)) }
+}
+
+// A trick on a cue that the hour or the weather hides from a bird does nothing to it.
+pub proof fn hidden_tricks_change_nothing(traveler: Traveler, scene: Scene, tricks: Tricks) {
+  require tricks.sunset == scene.tricks.sunset
+    or clock.phase_of(scene.tick) != :dusk
+    or scene.weather.hangs_over(traveler.at(), :haze)
+  require tricks.stars == scene.tricks.stars
+    or clock.phase_of(scene.tick) is :dawn | :day
+    or scene.weather.hangs_over(traveler.at(), :cloud)
+  require identical(tricks.magnet, scene.tricks.magnet)
+    or scene.weather.hangs_over(traveler.at(), :aurora)
+
+  spec around = traveler.surroundings(scene)
+  spec tricked = traveler.surroundings(Scene { ..scene, tricks })
+  claim if bird.after_step(traveler.bird, around) is some(plain)
+      and bird.after_step(traveler.bird, tricked) is some(fooled) {
+    plain == fooled
+  }
+
+  prove tricked == Surroundings { ..around, sky: tricked.sky }
+  bird.hidden_cues_change_nothing(traveler.bird, around, tricked.sky)
 }

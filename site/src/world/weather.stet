@@ -79,7 +79,16 @@ fn Weather.add(edit self, patch: Patch) {
   @patches.push(patch)
 }
 
+pub spec fn Weather.hangs_over(self, at: Vec2, kind: Kind) -> Bool {
+  any patch in @patches { patch.kind == kind and patch.depth(ragged(at)) > 0 }
+}
+
 pub fn Weather.conditions(self, at: Vec2, phase: Phase) -> Conditions {
+  claim result.phase == phase
+  claim result.has_haze == @hangs_over(at, :haze)
+  claim result.has_cloud == @hangs_over(at, :cloud)
+  claim result.has_aurora == @hangs_over(at, :aurora)
+
   place = ragged(at)
   Conditions {
     phase,
