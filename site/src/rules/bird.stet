@@ -11,6 +11,9 @@ pub const miles_per_step = 2
 const reserve = 160
 pub const fat_to_depart = 180 + reserve
 
+// Where a bird can see to land: right below it, some way off, or nowhere.
+pub type Landfall = here | toward(Angle) | out_of_sight
+
 // All that the world offers one bird at one moment.
 pub data Surroundings {
   sky: Sky = Sky {},
@@ -19,17 +22,18 @@ pub data Surroundings {
   calls: Opinion? = none,
   food: u8 = 0,
   is_time_to_leave: Bool = false,
-  // The way to a better place to land, or none if this one will do.
-  landfall: Angle? = none,
+  landfall: Landfall = :here,
 }
 
 // `leaning` is the inherited direction that this bird wants to fly in, measured from its south.
+// `senses` and `landfall` are what it could make out in its last step.
 pub type Bird {
   pub readonly body: Body,
   pub readonly mind: Mind,
   pub readonly leaning: Angle,
   pub readonly heading: Angle = 0,
   pub readonly senses: Senses = Senses {},
+  pub readonly landfall: Landfall = :here,
 }
 
 pub fn Bird.new(at: Place, mind: Mind, leaning: Angle) -> Bird {
@@ -76,6 +80,7 @@ pub fn Bird.step(edit self, around: Surroundings) {
   }
 
   @senses = senses.sense(around.sky, around.conditions)
+  @landfall = around.landfall
   if @body.is_flying { @fly(around) } else { @rest(around) }
 }
 
@@ -109,13 +114,19 @@ fn Bird.rest(edit self, around: Surroundings) {
 
 fn Bird.fly(edit self, around: Surroundings) {
   seeks_land = @seeks_land(around.conditions.phase)
-  if @body.fat == 0 or (seeks_land and around.landfall is none) {
+  if @body.fat == 0 or (seeks_land and @landfall == :here) {
     @body.land()
     return
   }
 
-  @turn_toward(if seeks_land { around.landfall } else { @wish(around.calls) })
+  @turn_toward(if seeks_land { @way_to_land() } else { @wish(around.calls) })
   for _ in 0..miles_per_step { @body.fly_mile(@heading) }
+}
+
+// With no land in sight, all that it has is its own compasses, and it turns back by those.
+fn Bird.way_to_land(self) -> Angle? {
+  if @landfall is :toward(land) { return land }
+  angle.wrap((try @wish(none)) + angle.half_turn)
 }
 
 // With nothing to turn toward, it holds its course.
@@ -151,5 +162,21 @@ pub proof fn only_present_cues_steer(a: Bird, b: Bird, around: Surroundings) {
 
   claim if after_step(a, around) is some(one) and after_step(b, around) is some(other) {
     one.body == other.body and one.heading == other.heading
+  }
+
+  spec sensed = senses.sense(around.sky, around.conditions)
+  prove a.mind.opinion(sensed) == b.mind.opinion(sensed)
+  prove after_comparing(a.mind, sensed).opinion(sensed)
+    == after_comparing(b.mind, sensed).opinion(sensed)
+}
+
+// The sight of land is no fourth compass. It teaches nothing, and steers only a bird that's looking
+// for somewhere to come down.
+pub proof fn land_is_only_for_landing(bird: Bird, around: Surroundings, landfall: Landfall) {
+  claim if after_step(bird, around) is some(one)
+      and after_step(bird, Surroundings { ..around, landfall }) is some(other) {
+    one.mind == other.mind
+      and (bird.seeks_land(around.conditions.phase)
+        or (one.body == other.body and one.heading == other.heading))
   }
 }

@@ -57,11 +57,22 @@ test "last evening's false correction steers tonight's flight, with the trick go
 test "at dawn a bird makes for its landfall, and lands when it's there" {
   var bird = airborne()
   dawn = Surroundings { conditions: Conditions { phase: :dawn } }
-  live_through(edit bird, 40, Surroundings { ..dawn, landfall: degrees(-90) })
+  live_through(edit bird, 40, Surroundings { ..dawn, landfall: :toward(degrees(-90)) })
   expect bird.body.is_flying and to_degrees(bird.heading) <= -89
 
   bird.step(dawn)
   expect not bird.body.is_flying
+}
+
+test "with no land in sight, a bird turns back by its compass, or holds its course without one" {
+  var misled = airborne(), blind = airborne()
+  at_sea = Surroundings { conditions: Conditions { phase: :dawn }, landfall: :out_of_sight }
+  live_through(edit misled, 40, Surroundings { ..at_sea, sky: Sky { field: degrees(40) } })
+  expect misled.body.is_flying and (to_degrees(misled.heading) + 140).abs() <= 1
+
+  aurora = Conditions { phase: :dawn, has_aurora: true }
+  live_through(edit blind, 40, Surroundings { ..at_sea, conditions: aurora })
+  expect blind.body.is_flying and blind.heading == 0
 }
 
 test "a bird that's down to its reserve lands, even by night" {
@@ -72,6 +83,6 @@ test "a bird that's down to its reserve lands, even by night" {
 
 test "a bird with nowhere to land comes down where its fat runs out" {
   var bird = airborne()
-  live_through(edit bird, 200, Surroundings { conditions: clear_night, landfall: 0 })
+  live_through(edit bird, 200, Surroundings { conditions: clear_night, landfall: :toward(0) })
   expect not bird.body.is_flying and bird.body.at.south == 360 * body.mile
 }

@@ -2,6 +2,7 @@ import shading { vec2 }
 import ../rules/senses { Cue }
 import ./continent
 import ./report { Report }
+import ./trails { Steering }
 import ./tricks { Magnet }
 import ./weather { Kind }
 
@@ -191,4 +192,18 @@ test "a sunset that's kept a quarter turn wrong drives birds out to sea, where t
   run_until(edit migration, 16, 20, tricks: Tricks { sunset: 90 })
   expect migration.tally.drowned > 100
   expect migration.endings.all(ending => (ending.fate == :drowned) != continent.is_land(ending.at))
+}
+
+test "birds that lose sight of land turn back by the field, and most of them reach it" {
+  var migration = Migration(), lost_sight = Set<Int>()
+  while migration.tick < 5 * clock.ticks_per_day + clock.night_begins {
+    migration.step(Tricks { sunset: 45 })
+    for one in migration.travelers.filter(one => one.bird.landfall == :out_of_sight) {
+      lost_sight.add(one.id)
+      expect Steering.of(one.bird, migration.tick - 1).field > 0
+    }
+  }
+
+  ashore = migration.travelers.count(one => lost_sight.has(one.id) and not one.is_flying())
+  expect lost_sight.size > 20 and ashore * 2 > lost_sight.size
 }

@@ -5,7 +5,7 @@ import ./continent
 // A flock roosts within this many miles of a stop.
 pub const radius: F32 = 16
 
-// From this far away, a bird can pick out a stop in the morning light.
+// From this far away, a bird can pick out a stop or a shore.
 const sight: F32 = 105
 
 pub data Stop { name: Text, at: Vec2 }
@@ -53,14 +53,38 @@ pub fn nearest(at: Vec2) -> Stop {
   all.min_by(stop => (stop.at - at).length_squared()) else panic("the continent has stops")
 }
 
-// Where a bird that's in the air at dawn makes for, or none if it should land where it is.
-pub fn refuge(at: Vec2) -> Vec2? {
+// Places just inland, about 20 miles apart all round the coast, in order from north to south.
+pub const shores: List<Vec2> = List
+  .filled_by(75 * 75, k => vec2(F32(k % 75), F32(k / 75)) * 20)
+  .filter(at => 5 < continent.inland(at) < 25)
+
+// Where a bird that wants to land makes for.
+pub type Refuge = stop(Vec2) | land_below | shore(Vec2) | out_of_sight
+
+// The figure is README.md's, so that `sight` can't grow unnoticed.
+pub spec fn is_in_sight(from: Vec2, place: Vec2) -> Bool { (place - from).length() < 105 }
+
+pub fn refuge(at: Vec2) -> Refuge {
+  claim if result is :stop(place) | :shore(place) { is_in_sight(at, place) }
+
   stop = all.min_by(stop => detour(at, stop.at)) else panic("the continent has stops")
-  if detour(at, stop.at) < sight or not continent.is_land(at) { stop.at } else { none }
+  if detour(at, stop.at) < sight { return :stop(stop.at) }
+  if continent.is_land(at) { return :land_below }
+  :shore(best_shore(at) else return :out_of_sight)
 }
 
-// Miles back to the north count extra, or a bird that had flown out to sea would return to the
-// same shore every morning.
+fn best_shore(at: Vec2) -> Vec2? {
+  var best: Vec2? = none
+  for shore in shores[shores.partition_point(shore => shore.y < at.y - sight)..] {
+    if shore.y > at.y + sight { break }
+    is_better = if best is some(other) { detour(at, shore) < detour(at, other) } else { true }
+    if (shore - at).length() < sight and is_better { best = shore }
+  }
+
+  best
+}
+
+// Miles back to the north count extra, so that a bird gives up as little of its night as it can.
 fn detour(from: Vec2, to: Vec2) -> F32 { (to - from).length() + max(from.y - to.y, 0) * 0.8 }
 
 // The units of fat that a bird can gain here in each tick of the day.

@@ -10,12 +10,12 @@ pub const days_kept = 5
 pub const ticks_per_stroke = 3
 
 // What a bird is steering by. `stars` and `field` are their shares of its trust, and both are 0.0
-// if it can sense neither, or is looking for land. `error` is how many degrees its compasses put
-// south from the true one.
+// if it can sense neither, or is making for land that it sees. `error` is how many degrees its
+// compasses put south from the true one.
 pub data Steering { stars: F32 = 0, field: F32 = 0, error: F32 = 0 }
 
 pub fn Steering.of(bird: Bird, tick: Int) -> Steering {
-  if bird.seeks_land(clock.phase_of(tick)) { return Steering {} }
+  if bird.seeks_land(clock.phase_of(tick)) and bird.landfall != :out_of_sight { return Steering {} }
   opinion = bird.mind.opinion(bird.senses) else return Steering {}
   stars = if bird.senses.has(:stars) { bird.mind.compass(:stars).trust } else { 0 }
   field = if bird.senses.has(:field) { bird.mind.compass(:field).trust } else { 0 }

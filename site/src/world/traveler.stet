@@ -2,7 +2,7 @@
 import math { tau }
 import shading { Vec2, direction, noise, sqrt, vec2 }
 import ../rules/angle { Angle }
-import ../rules/bird { Bird, Surroundings }
+import ../rules/bird { Bird, Landfall, Surroundings }
 import ../rules/body { Place, mile }
 import ../rules/mind { Mind, Trust }
 import ../rules/senses { Sky }
@@ -116,7 +116,18 @@ pub fn Traveler.next_stroke(edit self, tick: Int) -> Stroke? {
   }
 }
 
+// This way leads to the bird's perch at a stop that it can see, or to a shore that it can see.
+spec fn Traveler.sees_land(self, way: Angle) -> Bool {
+  match stops.refuge(@at()) {
+    :stop(stop) => stops.is_in_sight(@at(), stop) and way == bearing(stop + perch(@id) - @at())
+    :shore(shore) => stops.is_in_sight(@at(), shore) and way == bearing(shore - @at())
+    else => false
+  }
+}
+
 fn Traveler.surroundings(self, scene: Scene) -> Surroundings {
+  claim if result.landfall is :toward(way) { @sees_land(way) }
+
   phase = clock.phase_of(scene.tick)
 
   // A flock streams away over the first second of the night, and stragglers wait for the next.
@@ -127,7 +138,7 @@ fn Traveler.surroundings(self, scene: Scene) -> Surroundings {
     calls: scene.chorus.heard_by(@id, @at()),
     food: @food,
     is_time_to_leave: quirk(@id, 6) * 10 <= F32(since_nightfall) < 30,
-    landfall: if @bird.seeks_land(phase) { @landfall() } else { none },
+    landfall: if @bird.seeks_land(phase) { @landfall() } else { :here },
   }
 }
 
@@ -146,12 +157,20 @@ fn Traveler.misreading(self, tick: Int, which: Int) -> Int {
   (drift * 14 * angle.degree).to_int_clamped()
 }
 
-fn Traveler.landfall(self) -> Angle? {
-  way = (try stops.refuge(@at())) + perch(@id) - @at()
-
-  // A bird can't turn tightly enough to hit its perch exactly, and would circle it until it fell.
-  if way.length() < 9 { none } else { angle.from_radians((-way.x).atan2(way.y)) }
+// A bird can't turn tightly enough to hit its perch exactly, and would circle it until it fell.
+fn Traveler.landfall(self) -> Landfall {
+  match stops.refuge(@at()) {
+    :stop(stop) => {
+      way = stop + perch(@id) - @at()
+      if way.length() < 9 { :here } else { :toward(bearing(way)) }
+    }
+    :land_below => :here
+    :shore(shore) => :toward(bearing(shore - @at()))
+    :out_of_sight => :out_of_sight
+  }
 }
+
+fn bearing(way: Vec2) -> Angle { angle.from_radians((-way.x).atan2(way.y)) }
 
 // A trick on a cue that the hour or the weather hides from a bird does nothing to it.
 pub proof fn hidden_tricks_change_nothing(traveler: Traveler, scene: Scene, tricks: Tricks) {
