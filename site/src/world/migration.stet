@@ -30,14 +30,24 @@ pub fn Migration.new(has_weather: Bool = false) -> Migration {
 }
 
 pub fn Migration.step(edit self, tricks: Tricks) {
+  claim @tick == old @tick + 1
   claim every one in @travelers { one.sensed_fairly(@weather, old @tick) }
+
+  // Whatever the tricks, each bird but a fledgling carries on from where it was.
+  claim every one in @travelers {
+    one.id >= old @tally.fledged
+      or any before in old @travelers { one.follows_from(before, old @tick) }
+  }
 
   if clock.time_of_day(@tick) == 0 { @begin_day() }
   @weather.step(@tick)
 
   scene = Scene { tick: @tick, tricks, weather: @weather, chorus: @chorus() }
   var finished = List<Int>()
-  for edit traveler in @travelers {
+  spec waiting = @travelers
+  for k, edit traveler in @travelers {
+    invariant every done in 0..k { @travelers[done].follows_from(waiting[done], @tick) }
+
     fate = traveler.step(scene) else continue
     finished.push(traveler.id)
     @endings.push(Ending { at: traveler.at(), fate, tick: @tick })
@@ -57,6 +67,14 @@ fn Migration.chorus(self) -> Chorus {
 }
 
 fn Migration.extend_trails(edit self) {
+  claim @tick == old @tick and identical(@weather, old @weather)
+  claim @travelers.size == old @travelers.size
+  claim every k, one in @travelers {
+    one.id == (old @travelers)[k].id
+      and one.bird == (old @travelers)[k].bird
+      and identical(one.was_at, (old @travelers)[k].was_at)
+  }
+
   var strokes = List<Stroke>()
   for edit traveler in @travelers { strokes.push(traveler.next_stroke(@tick) else continue) }
   @trails.add(@tick, strokes)
@@ -65,6 +83,15 @@ fn Migration.extend_trails(edit self) {
 pub fn nest_on(day: Int) -> Vec2 { stops.nesting_grounds[day % stops.nesting_grounds.size].at }
 
 fn Migration.begin_day(edit self) {
+  claim @tick == old @tick
+  claim every k, one in @travelers {
+    if k < old @travelers.size {
+      identical(one, (old @travelers)[k])
+    } else {
+      one.id >= old @tally.fledged
+    }
+  }
+
   today = clock.day_of(@tick)
   for _ in 0..flock_size {
     @travelers.push(Traveler(@tally.fledged, today, nest_on(today)))

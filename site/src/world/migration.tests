@@ -1,4 +1,5 @@
 import shading { vec2 }
+import ../rules/body
 import ../rules/senses { Cue }
 import ./continent
 import ./report { Report }
@@ -206,4 +207,38 @@ test "birds that lose sight of land turn back by the field, and most of them rea
 
   ashore = migration.travelers.count(one => lost_sight.has(one.id) and not one.is_flying())
   expect lost_sight.size > 20 and ashore * 2 > lost_sight.size
+}
+
+test "each bird feeds at the rate of the place where it last came down" {
+  var migration = Migration()
+  run_until(edit migration, 5, 20, tricks: Tricks { sunset: 30 })
+  hungry =
+    migration.travelers.filter(one => not one.is_flying() and one.bird.body.fat < body.most_fat - 9)
+  migration.step(Tricks {})
+
+  var rates = Set<Int>()
+  for before in hungry {
+    after = migration.travelers.first_where(one => one.id == before.id) else panic("it's resting")
+    eaten = after.bird.body.fat - before.bird.body.fat
+    expect eaten == stops.food_at(before.at())
+    rates.add(eaten)
+  }
+
+  expect rates.has(9) and rates.size >= 3
+}
+
+test "each journey that ends is marked once, where it ended, and is counted under its own fate" {
+  var migration = Migration(), counts = [0, 0, 0]
+  while migration.tick < 16 * clock.ticks_per_day {
+    places = Map.of(migration.travelers, one => (one.id, one.at()))
+    migration.step(Tricks { sunset: 45 })
+    remaining = Set.of(migration.travelers.map(one => one.id))
+    ended = migration.endings.filter(ending => ending.tick == migration.tick - 1)
+    expect ended.map(ending => ending.at)
+      == places.keys().filter(id => not remaining.has(id)).filter_map(id => places.get(id))
+    for ending in ended { counts[Int(ending.fate)] += 1 }
+  }
+
+  tally = migration.tally
+  expect counts.all(count => count > 0) and counts == [tally.arrived, tally.stayed, tally.drowned]
 }

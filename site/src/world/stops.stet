@@ -64,11 +64,16 @@ pub type Refuge = stop(Vec2) | land_below | shore(Vec2) | out_of_sight
 // The figure is README.md's, so that `sight` can't grow unnoticed.
 pub spec fn is_in_sight(from: Vec2, place: Vec2) -> Bool { (place - from).length() < 105 }
 
-pub fn refuge(at: Vec2) -> Refuge {
+// `perch` is this bird's spot in a roost, measured from the middle.
+pub fn refuge(at: Vec2, perch: Vec2 = Vec2.zero()) -> Refuge {
   claim if result is :stop(place) | :shore(place) { is_in_sight(at, place) }
+  claim if result == :land_below { continent.is_land(at) }
 
   stop = all.min_by(stop => detour(at, stop.at)) else panic("the continent has stops")
-  if detour(at, stop.at) < sight { return :stop(stop.at) }
+
+  // A bird can't turn tightly enough to hit its perch exactly, and would circle it until it fell.
+  is_there = (stop.at + perch - at).length() < 9
+  if detour(at, stop.at) < sight and not is_there { return :stop(stop.at) }
   if continent.is_land(at) { return :land_below }
   :shore(best_shore(at) else return :out_of_sight)
 }

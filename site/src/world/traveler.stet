@@ -80,6 +80,19 @@ pub spec fn Traveler.sensed_fairly(self, weather: Weather, tick: Int) -> Bool {
     and senses.has(:field) == not weather.hangs_over(@was_at, :aurora)
 }
 
+// This is the same bird a tick later. It has kept all that it had learned, unless it was on the
+// ground at dusk, and it has gone no farther than it paid for.
+pub spec fn Traveler.follows_from(self, before: Traveler, tick: Int) -> Bool {
+  (was, now) = (before.bird.body, @bird.body)
+  (east, south) = (now.at.east - was.at.east, now.at.south - was.at.south)
+  paid_for = max(was.fat - now.fat, 0) * mile
+  could_learn = clock.phase_of(tick) == :dusk and not was.is_flying
+  @id == before.id
+    and (@bird.mind == before.bird.mind or could_learn)
+    and east * east + south * south <= paid_for * paid_for
+    and (now.fat <= was.fat or not was.is_flying)
+}
+
 // Returns the bird's fate, if its journey ends with this tick.
 pub fn Traveler.step(edit self, scene: Scene) -> Fate? {
   // One step is all that happens to the bird, so bird.stet's rules hold on the map too.
@@ -88,6 +101,23 @@ pub fn Traveler.step(edit self, scene: Scene) -> Fate? {
   }
 
   claim identical(@was_at, (old self).at()) and @sensed_fairly(scene.weather, scene.tick)
+  claim @follows_from(old self, scene.tick) and @flock == old @flock
+
+  // A journey ends just when README.md says that it does.
+  claim if @is_flying() {
+    result is none
+  } else if old @is_flying() and not continent.is_land(@at()) {
+    result == Fate.drowned
+  } else if old @is_flying() and @at().y > continent.winter_line {
+    result == Fate.arrived
+  } else if clock.day_of(scene.tick) - @flock >= 14 {
+    result == Fate.stayed
+  } else {
+    result is none
+  }
+
+  // No bird comes down on water while it could still fly.
+  claim if result == Fate.drowned { @bird.body.fat == 0 }
 
   was_flying = @is_flying()
   @was_at = @at()
@@ -118,7 +148,7 @@ pub fn Traveler.next_stroke(edit self, tick: Int) -> Stroke? {
 
 // This way leads to the bird's perch at a stop that it can see, or to a shore that it can see.
 spec fn Traveler.sees_land(self, way: Angle) -> Bool {
-  match stops.refuge(@at()) {
+  match stops.refuge(@at(), perch: perch(@id)) {
     :stop(stop) => stops.is_in_sight(@at(), stop) and way == bearing(stop + perch(@id) - @at())
     :shore(shore) => stops.is_in_sight(@at(), shore) and way == bearing(shore - @at())
     else => false
@@ -157,13 +187,9 @@ fn Traveler.misreading(self, tick: Int, which: Int) -> Int {
   (drift * 14 * angle.degree).to_int_clamped()
 }
 
-// A bird can't turn tightly enough to hit its perch exactly, and would circle it until it fell.
 fn Traveler.landfall(self) -> Landfall {
-  match stops.refuge(@at()) {
-    :stop(stop) => {
-      way = stop + perch(@id) - @at()
-      if way.length() < 9 { :here } else { :toward(bearing(way)) }
-    }
+  match stops.refuge(@at(), perch: perch(@id)) {
+    :stop(stop) => :toward(bearing(stop + perch(@id) - @at()))
     :land_below => :here
     :shore(shore) => :toward(bearing(shore - @at()))
     :out_of_sight => :out_of_sight
