@@ -1,15 +1,18 @@
 // What the GPU draws. The page's text and controls are tested in panels.tests.
-import shading { Vec2, vec2 }
+import shading { Vec2, rgba, vec2 }
 import test_tabs { BrowserTab, TestColor, css, open_blank_tab, wait }
+import ./draw/chart
 import ./draw/dome
-import ./draw/light { heading }
+import ./draw/light { Light, heading }
 import ./helpers { dial_pixel, drag, world_after }
 import ./page/state
 import ./rules/angle
+import ./world/continent
 import ./world/migration { Migration }
 import ./world/report { Report }
 import ./world/stops
-import ./world/traveler { Traveler }
+import ./world/traveler { Fate, Traveler }
+import ./world/tricks { Tricks }
 
 with test_tabs
 
@@ -107,6 +110,86 @@ test "the sunset glows on the sea from the side that it's slid to" {
   tab.type("Slide the sunset", "-45")
   skip(tab, 0s)
   expect tint(tab, south).r > tint(tab, north).r + 30
+}
+
+test "a dashed gold line crosses the map just where the winter grounds begin" {
+  set_time_limit(12m)
+  tab = open_world(height: 760)
+  for west in [400, 880, 1168] {
+    dashes = List.filled_by(5, k => vec2(F32(west + k * 16 + 8), continent.winter_line))
+    reds = [vec2(0, 0), vec2(8, 0), vec2(0, -8), vec2(0, 8)].map(
+      offset => dashes.sum(dash => color_of(tab, dash + offset).r) / 5
+    )
+    expect reds[1..].all(elsewhere => reds[0] > elsewhere + 25)
+  }
+}
+
+// Where the brightest star is mirrored off the southeast coast, when the stars aren't turned.
+fn mirrored_star() -> Vec2 {
+  (night, deep_sea) = (Light.at(160, state.opening_tricks), rgba(-500, 0, 0, 0))
+  List
+      .filled_by(150 * 150, k => vec2(F32(1280 + k % 150), F32(1345 + k / 150)))
+      .max_by(at => chart.color_at(at, deep_sea, night, 2.6).b)
+    else panic("there are places to look")
+}
+
+// How much brighter a place is than any of the four that lie 10 miles from it.
+fn sparkle(tab: BrowserTab, at: Vec2) -> Int {
+  around = [vec2(10, 0), vec2(-10, 0), vec2(0, 10), vec2(0, -10)]
+  brightness(color_of(tab, at))
+    - (around.map(offset => brightness(color_of(tab, at + offset))).max() else 0)
+}
+
+test "the sea mirrors the stars by night, and they wheel clockwise when they're turned" {
+  set_time_limit(12m)
+  tab = open_world(height: 760)
+  (star, middle) = (mirrored_star(), vec2(750, 750))
+  turned = middle + (star - middle).perpendicular()
+  expect sparkle(tab, star) > 60 and sparkle(tab, turned) < 15
+
+  tab.type("Rotate the stars", "90")
+  skip(tab, 0s)
+  expect sparkle(tab, turned) > 60 and sparkle(tab, star) < 15
+
+  skip(tab, 5s)  // It's now day.
+  expect sparkle(tab, turned) < 15
+}
+
+// Of the recent endings with this fate, the one that has the least light around it.
+fn loneliest(world: Migration, fate: Fate) -> Vec2 {
+  lights = world.trails.sheets.flat_map(sheet => sheet.strokes).map(stroke => stroke.to)
+    + world.travelers.flat_map(one => List.filled(100, one.at()))
+  world.endings
+      .filter(ending => ending.fate == fate and ending.tick > world.tick - 220)
+      .map(ending => ending.at)
+      .min_by(at => lights.count(light => (light - at).length() < 14))
+    else panic("some journeys have ended that way")
+}
+
+fn is_gray(color: TestColor) -> Bool {
+  max(color.r, max(color.g, color.b)) - min(color.r, min(color.g, color.b)) < 40
+}
+
+// A sunset that's kept in the south drives the flocks to the east coast, where both things happen.
+test "a red ember marks where a bird was lost, and a gray one where a bird gave up" {
+  set_time_limit(12m)
+  tab = open_world(height: 760)
+  tab.set_gpu_drawing(false)
+  tab.type("Slide the sunset", "-90")
+  tab.click("Fast forward")
+  tab.set_frame_rate(4)
+  wait(47s)  // The first flock has just run out of days.
+  tab.click("Pause")
+  tab.set_gpu_drawing(true)
+  wait(250ms)
+
+  var world = world_after(1)
+  for _ in 0..47 * 40 { world.step(Tricks { ..state.opening_tricks, sunset: -90 }) }
+  expect tab.texts(css(".tally dd"))[2..] == ["{world.tally.stayed}", "{world.tally.drowned}"]
+
+  (lost, gave_up) = (loneliest(world, :drowned), loneliest(world, :stayed))
+  expect is_red(color_of(tab, lost)) and sparkle(tab, lost) > 60
+  expect is_gray(color_of(tab, gave_up)) and sparkle(tab, gave_up) > 60
 }
 
 test "the world outlives the GPU, and is drawn again when that comes back" {
