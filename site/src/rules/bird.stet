@@ -41,7 +41,7 @@ pub fn Bird.new(at: Place, mind: Mind, leaning: Angle) -> Bird {
 }
 
 pub fn Bird.step(edit self, around: Surroundings) {
-  claim @senses == senses.sense(around.sky, around.conditions)
+  claim @senses == senses.sense(around.sky, around.conditions) and @leaning == old @leaning
 
   // It learns only on the ground at dusk, so what it has learned outlasts whatever taught it.
   claim if old @body.is_flying or around.conditions.phase != :dusk { @mind == old @mind }
@@ -60,12 +60,33 @@ pub fn Bird.step(edit self, around: Surroundings) {
       and not (old self).seeks_land(around.conditions.phase)
       and around.calls is none
       and @mind.opinion(@senses) is some(own) {
-    goal = angle.wrap(own.south + @leaning)
-    gap(@heading, goal) < gap(old @heading, goal) or gap(@heading, goal) < degree
+    turns_toward(old @heading, @heading, own.south + @leaning)
+  }
+
+  // Nothing else tells it the way. With no land in sight, it turns back by that same south, and
+  // with nothing at all to go by, it doesn't turn.
+  claim if (old self).seeks_land(around.conditions.phase)
+      and @body.is_flying
+      and around.landfall == :out_of_sight
+      and @mind.opinion(@senses) is some(own) {
+    turns_toward(old @heading, @heading, own.south + @leaning + angle.half_turn)
+  }
+
+  claim if @mind.opinion(@senses) is none
+      and around.calls is none
+      and around.landfall is not :toward(_) {
+    @heading == old @heading
   }
 
   // It gains fat only while it stays still on the ground, and moves only by spending some.
   claim if @body.fat > old @body.fat { not old @body.is_flying and @body.at == old @body.at }
+  claim @body.fat_gained - old @body.fat_gained
+    == if around.conditions.phase == :day and not old @body.is_flying {
+      min(Int(around.food), body.most_fat - old @body.fat)
+    } else {
+      0
+    }
+
   claim {
     miles = @body.miles_flown - old @body.miles_flown
     0 <= miles <= miles_per_step
@@ -82,6 +103,11 @@ pub fn Bird.step(edit self, around: Surroundings) {
   @senses = senses.sense(around.sky, around.conditions)
   @landfall = around.landfall
   if @body.is_flying { @fly(around) } else { @rest(around) }
+}
+
+spec fn turns_toward(was: Angle, now: Angle, way: Int) -> Bool {
+  goal = angle.wrap(way)
+  gap(now, goal) < gap(was, goal) or gap(now, goal) < degree
 }
 
 // The way that its own compasses and its neighbors' calls, between them, tell it to go. The less it

@@ -5,7 +5,7 @@ import ../rules/angle { Angle }
 import ../rules/bird { Bird, Landfall, Surroundings }
 import ../rules/body { Place, mile }
 import ../rules/mind { Mind, Trust }
-import ../rules/senses { Sky }
+import ../rules/senses { Cue, Sky }
 import ./calls { Chorus }
 import ./clock
 import ./continent
@@ -46,6 +46,9 @@ fn inborn_trust(id: Int, which: Int) -> Trust {
 }
 
 pub fn Traveler.new(id: Int, flock: Int, nest: Vec2) -> Traveler {
+  claim result.id == id and result.bird.body.fat_gained == 0 and not result.is_flying()
+  claim every cue: Cue { result.bird.mind.compass(cue).correction == 0 }
+
   paces = (nest + perch(id)) * mile
   place = Place { east: paces.x.to_int_clamped(), south: paces.y.to_int_clamped() }
   at = in_miles(place)
