@@ -103,6 +103,18 @@ test "listening to one another keeps a flock closer than its leanings would" {
   expect alone / 2 < headings < alone * 85 / 100
 }
 
+test "birds call only in the air, and only by night" {
+  var migration = Migration()
+  run_until(edit migration, 0, clock.night_begins)
+  expect migration.chorus().heard_by(-1, nest_on(0)) is none
+
+  run_until(edit migration, 0, 100)
+  expect migration.travelers.all(one => migration.chorus().heard_by(-1, one.at()) is not none)
+
+  run_until(edit migration, 0, clock.dawn_begins)
+  expect migration.travelers.all(one => one.is_flying()) and migration.chorus() == Chorus([])
+}
+
 test "a flock under haze is safe from a false sunset" {
   var tricked = Migration()
   tricked.weather.paint(:haze, stops.nesting_grounds[0].at + vec2(-20, 0))

@@ -16,6 +16,20 @@ test "painted weather covers the place at once, and only with its own kind" (
   expect weather.conditions(at + vec2(160, 0), :dusk) == Conditions { phase: :dusk }
 }
 
+test "a painted patch hides about as much as a circle with a radius of 95 miles" {
+  var weather = Weather(false), covered = 0
+  for k in 0..9 {
+    weather.paint(:cloud, vec2(F32(k % 3), F32(k / 3)) * 500 + vec2(250, 250))
+  }
+
+  for k in 0..150 * 150 {
+    if weather.conditions(vec2(F32(k % 150), F32(k / 150)) * 10, :night).has_cloud { covered += 1 }
+  }
+
+  radius = (F64(covered * 100) / 9 / 3.14).sqrt()
+  expect 88 < radius < 102
+}
+
 test "a patch drifts east, and has cleared in three days" {
   var weather = Weather(false)
   weather.paint(:cloud, vec2(500, 500))
