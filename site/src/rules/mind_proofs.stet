@@ -51,6 +51,7 @@ pub proof fn a_shared_error_is_kept(
     gap(error, now) <= spread
   }
 
+  // A needle either stays where it is, or moves part of the way to another.
   only_pupils_are_corrected(before, senses, cue)
   lessons_close_the_gap(before, senses, cue)
   if before.teacher_of(cue, senses) is some(teacher)

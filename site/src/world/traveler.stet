@@ -219,6 +219,5 @@ pub proof fn hidden_tricks_change_nothing(traveler: Traveler, scene: Scene, tric
     plain == fooled
   }
 
-  prove tricked == Surroundings { ..around, sky: tricked.sky }
   bird.hidden_cues_change_nothing(traveler.bird, around, tricked.sky)
 }
