@@ -55,3 +55,25 @@ test "changeable weather has every kind, until it's turned off" {
   for tick in 0..500 { weather.step(tick) }
   expect weather.patches.is_empty()
 }
+
+test "haze that's painted over an old patch is still there when that patch would have cleared" {
+  var weather = Weather(false)
+  weather.paint(:haze, vec2(500, 500))
+  for tick in 0..400 { weather.step(tick) }
+
+  roost = weather.patches[0].at
+  weather.paint(:haze, roost)
+  for tick in 400..480 { weather.step(tick) }
+  expect weather.conditions(roost, :dusk).has_haze
+}
+
+test "painting cloud across the continent leaves the first stroke, and the haze before it" {
+  var weather = Weather(false)
+  weather.paint(:haze, vec2(600, 170))
+  for k in 0..3 * 120 {
+    weather.paint(:cloud, vec2(F32(150 + k % 120 * 10), F32(400 + k / 120 * 200)))
+  }
+
+  expect weather.conditions(vec2(600, 170), :dusk).has_haze
+  expect weather.conditions(vec2(150, 400), :dusk).has_cloud
+}
