@@ -77,3 +77,32 @@ test "painting cloud across the continent leaves the first stroke, and the haze 
   expect weather.conditions(vec2(600, 170), :dusk).has_haze
   expect weather.conditions(vec2(150, 400), :dusk).has_cloud
 }
+
+// A stroke runs east from a place on a coarse grid, so that strokes often cross.
+type Doing = stroke(kind: Kind, column: u8, row: u8, dabs: u8) | wait(ticks: u8)
+type Doings = List<Doing> where it.size <= 12
+data Dab { kind: Kind, at: Vec2, tick: Int }
+
+test "whatever else is painted or forms, each dab hides its cue downwind for most of two days" (
+  is_changeable: Bool,
+  doings: Doings,
+) {
+  var weather = Weather(is_changeable), painted = List<Dab>(), tick = 0
+  for doing in doings + [:wait(200), :wait(160)] {
+    match doing {
+      :stroke(kind, column, row, dabs) => for k in 0..=Int(dabs) % 40 {
+        at = vec2(F32(Int(column) % 4 * 50 + k * 36), F32(Int(row) % 4 * 50 + 500))
+        weather.paint(kind, at)
+        painted.push(Dab { kind, at, tick })
+      }
+      :wait(ticks) => for _ in 0..ticks {
+        weather.step(tick)
+        tick += 1
+      }
+    }
+
+    for dab in painted.filter(dab => tick - dab.tick <= 360) {
+      expect weather.depth(dab.kind, dab.at + wind * F32(tick - dab.tick)) > 0
+    }
+  }
+}
