@@ -14,7 +14,6 @@ pub const raggedness: F32 = 60
 
 const wind = vec2(0.35, 0.04)
 const brush_radius: F32 = 95
-const most_patches = 60
 
 // A patch takes this many ticks to grow, and as many to clear.
 const forming: F32 = 110
@@ -53,7 +52,7 @@ pub fn Weather.step(edit self, tick: Int) {
 
   @patches.retain(patch => patch.age < patch.lifetime)
   for kind in Kind.all {
-    if @is_changeable and tick % kind.interval == 0 { @add(natural_patch(kind, tick)) }
+    if @is_changeable and tick % kind.interval == 0 { @patches.push(natural_patch(kind, tick)) }
   }
 }
 
@@ -69,14 +68,21 @@ fn natural_patch(kind: Kind, tick: Int) -> Patch {
 }
 
 // A painted patch appears fully grown, and lasts about two days.
-pub fn Weather.paint(edit self, kind: Kind, at: Vec2) {
-  if @patches.any(patch => patch.kind == kind and patch.depth(at) > raggedness) { return }
-  @add(Patch { kind, at, full_radius: brush_radius, age: forming, lifetime: forming + 480 })
+fn painted_patch(kind: Kind, at: Vec2, radius: F32) -> Patch {
+  Patch { kind, at, full_radius: radius, age: forming, lifetime: forming + 480 }
 }
 
-fn Weather.add(edit self, patch: Patch) {
-  if @patches.size == most_patches { _ = @patches.remove(0) }
-  @patches.push(patch)
+// Painting well inside a patch of the same kind renews it. So painted patches stay apart, and
+// there can only be as many as there's room for.
+pub fn Weather.paint(edit self, kind: Kind, at: Vec2) {
+  for edit patch in @patches {
+    if patch.kind == kind and patch.depth(at) > raggedness {
+      patch = painted_patch(kind, patch.at, max(patch.radius(), brush_radius))
+      return
+    }
+  }
+
+  @patches.push(painted_patch(kind, at, brush_radius))
 }
 
 pub spec fn Weather.hangs_over(self, at: Vec2, kind: Kind) -> Bool {

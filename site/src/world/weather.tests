@@ -43,8 +43,10 @@ test "scribbling can't pile up patches without limit" {
   var weather = Weather(false)
   for _ in 0..100 { weather.paint(:haze, vec2(500, 500)) }
   expect weather.patches.size == 1
-  for k in 0..100 { weather.paint(:haze, vec2(F32(k) * 50, 0)) }
-  expect weather.patches.size == 60
+
+  // However often a line is gone over, it has one patch for each 40 miles.
+  for k in 0..10 * 150 { weather.paint(:haze, vec2(F32(k % 150) * 10, 0)) }
+  expect weather.patches.size == 1 + 38
 }
 
 test "changeable weather has every kind, until it's turned off" {
