@@ -199,6 +199,23 @@ test "the keys pause the world, pick a flock, and put the magnet under it" {
   expect tab.attribute("Fast forward", "aria-pressed") == "true"
 }
 
+test "someone with only a keyboard can paint an aurora over the followed bird" {
+  tab = open_panels()
+  tab.press("p")
+  tab.press_in("Aurora", "enter")
+  tab.focus(css("#map"))
+  tab.press("enter")
+  expect tab.has_text(css(".gauge.cue-field"), "lost in an aurora")
+}
+
+test "tabbing to the weather's switch shows its tip" {
+  tab = open_panels()
+  tab.focus("Remove tricks")
+  tab.press("tab")
+  wait(1s)
+  expect tab.is_focused("Weather") and tab.is_visible("Turn it off to clear the sky")
+}
+
 test "the help opens and closes" {
   tab = open_panels()
   tab.click("How it works")
