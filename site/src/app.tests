@@ -4,14 +4,14 @@ import test_tabs { BrowserTab, TestColor, css, open_blank_tab, wait }
 import ./draw/chart
 import ./draw/dome
 import ./draw/light { Light, heading }
-import ./helpers { dial_pixel, drag, world_after }
+import ./helpers { dial_pixel, drag, followed_in, world_after }
 import ./page/state
 import ./rules/angle
 import ./world/continent
 import ./world/migration { Migration }
 import ./world/report { Report }
 import ./world/stops
-import ./world/traveler { Fate, Traveler }
+import ./world/traveler { Fate }
 import ./world/tricks { Tricks }
 
 with test_tabs
@@ -64,12 +64,6 @@ test "by day the land and the sea are in their places, a flock rests, and arriva
 fn color_of(tab: BrowserTab, at: Vec2) -> TestColor { map_color(tab, F64(at.x), F64(at.y)) }
 
 fn brightness(color: TestColor) -> Int { color.r + color.g + color.b }
-
-fn followed_in(tab: BrowserTab, world: Migration) -> Traveler {
-  title = tab.texts(css(".bird h2")).join("")
-  world.travelers.first_where(one => title.starts_with("Bird {one.id + 1} "))
-    else panic("the page follows a bird")
-}
 
 test "birds are bright where they are, and leave a blue-green trail back to their roost" {
   set_time_limit(12m)

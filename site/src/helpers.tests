@@ -3,12 +3,19 @@ import test_tabs { BrowserTab, css }
 import ./draw/dial
 import ./page/state
 import ./world/migration { Migration }
+import ./world/traveler { Traveler }
 
 // The same world as the page's, some ticks after it opens, which lets a test know where to look.
 pub fn world_after(ticks: Int) -> Migration {
   var world = state.opening_world()
   for _ in 0..ticks { world.step(state.opening_tricks) }
   world
+}
+
+pub fn followed_in(tab: BrowserTab, world: Migration) -> Traveler {
+  title = tab.texts(css(".bird h2")).join("")
+  world.travelers.first_where(one => title.starts_with("Bird {one.id + 1} "))
+    else panic("the page follows a bird")
 }
 
 fn point_at(tab: BrowserTab, at: Vec2) {

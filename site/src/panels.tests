@@ -1,7 +1,7 @@
 // The page's text and controls.
 import shading { Vec2, vec2 }
 import test_tabs { BrowserTab, css, open_blank_tab, open_tab, role, wait }
-import ./helpers { dial_pixel, drag, world_after }
+import ./helpers { dial_pixel, drag, followed_in, world_after }
 import ./page/words
 import ./rules/angle
 
@@ -206,6 +206,75 @@ test "someone with only a keyboard can paint an aurora over the followed bird" {
   tab.focus(css("#map"))
   tab.press("enter")
   expect tab.has_text(css(".gauge.cue-field"), "lost in an aurora")
+}
+
+// Presses the arrows that move the map's cross this many miles, which have to be even.
+fn nudge(tab: BrowserTab, miles: Int, back: Str, forth: Str) {
+  key = if miles < 0 { back } else { forth }
+  for _ in 0..miles.abs() / 30 { tab.press(key) }
+  for _ in 0..miles.abs() % 30 / 2 { tab.press("shift+{key}") }
+}
+
+type Hand = idle | pointer | keyboard
+
+// What the bird's panel says after a tool is used on a roost at dusk, and then what it says of the
+// bird that's right there.
+fn after_using(tool: Str, hand: Hand, east: Int, south: Int) -> List<Text> {
+  tab = open_panels()
+  wait(10s)
+  tab.click("Pause")
+  tab.click("Weather")
+  from = followed_in(tab, world_after(101)).at()
+  place = from + vec2(F32(east), F32(south))
+  tab.press_in(tool, "enter")
+  match hand {
+    :idle => {}
+    :pointer => drag(tab, place, place)
+    :keyboard => {
+      tab.focus(css("#map"))
+      nudge(tab, east, "left", "right")
+      nudge(tab, south, "up", "down")
+      tab.press("enter")
+    }
+  }
+
+  at_once = tab.texts(css(".bird"))
+  tab.click("Follow")
+  drag(tab, place, place)
+  said = at_once + tab.texts(css(".bird"))
+  tab.close()
+  said
+}
+
+test "every tool does by the keys just what it does by the pointer" {
+  set_time_limit(10m)
+  tab = open_panels()
+  tools = tab.texts(css(".tools button"))
+  tab.close()
+  expect tools.size >= 5
+  for k, tool in tools {
+    // These lead from the followed bird to Tern Head and to Palm Wells.
+    (east, south) = if k % 2 == 0 { (168, -530) } else { (-152, 110) }
+    by_pointer = after_using(tool, :pointer, east, south)
+    expect by_pointer != after_using(tool, :idle, east, south)
+    expect after_using(tool, :keyboard, east, south) == by_pointer
+  }
+}
+
+test "every tip on the page can be reached by Tab" {
+  set_time_limit(3m)
+  tab = open_panels()
+  tab.press("p")
+  var tips = Set<Text>()
+  for _ in 0..30 {
+    tab.press("tab")
+    wait(500ms)
+    for tip in tab.texts(role(:tooltip)) { tips.add(tip) }
+  }
+
+  var reached = 0
+  for tip in tips { reached += tab.count(css("[data-tip=\"{tip}\"]")) }
+  expect reached > 0 and reached == tab.count(css("[data-tip]"))
 }
 
 test "tabbing to the weather's switch shows its tip" {
