@@ -42,6 +42,8 @@ h1 { margin: 0; font-size: 1.75rem; font-weight: 500; letter-spacing: 0.01em; }
 #map { position: relative; width: 100cqmin; height: 100cqmin; touch-action: none; user-select: none; cursor: crosshair; }
 #map.using-magnet { cursor: grab; }
 #map.using-magnet:active { cursor: grabbing; }
+.cross { display: none; position: absolute; translate: -50% -50%; font-size: 1.6rem; color: white; pointer-events: none; }
+#map:focus-visible .cross { display: flex; }
 .labels span { position: absolute; translate: -50% -50%; white-space: nowrap; pointer-events: none; font-family: var(--font-heading); }
 .labels .region { font-size: max(1.55cqmin, 8px); letter-spacing: 0.3em; text-transform: uppercase; color: #c9d4f08c; }
 .labels .stop { margin-top: -2.3cqmin; font-size: 1.35cqmin; font-style: italic; color: #c9d4f070; }

@@ -4,6 +4,7 @@ import test_tabs { BrowserTab, css, open_blank_tab, open_tab, role, wait }
 import ./helpers { dial_pixel, drag, followed_in, world_after }
 import ./page/words
 import ./rules/angle
+import ./world/migration { Migration }
 
 with test_tabs
 
@@ -219,12 +220,13 @@ type Hand = idle | pointer | keyboard
 
 // What the bird's panel says after a tool is used on a roost at dusk, and then what it says of the
 // bird that's right there.
-fn after_using(tool: Str, hand: Hand, east: Int, south: Int) -> List<Text> {
+fn after_using(tool: Str, hand: Hand, world: Migration, east: Int, south: Int) -> List<Text> {
   tab = open_panels()
+  tab.set_frame_rate(4)
   wait(10s)
   tab.click("Pause")
   tab.click("Weather")
-  from = followed_in(tab, world_after(101)).at()
+  from = followed_in(tab, world).at()
   place = from + vec2(F32(east), F32(south))
   tab.press_in(tool, "enter")
   match hand {
@@ -252,12 +254,14 @@ test "every tool does by the keys just what it does by the pointer" {
   tools = tab.texts(css(".tools button"))
   tab.close()
   expect tools.size >= 5
+
+  dusk = world_after(101)
   for k, tool in tools {
     // These lead from the followed bird to Tern Head and to Palm Wells.
     (east, south) = if k % 2 == 0 { (168, -530) } else { (-152, 110) }
-    by_pointer = after_using(tool, :pointer, east, south)
-    expect by_pointer != after_using(tool, :idle, east, south)
-    expect after_using(tool, :keyboard, east, south) == by_pointer
+    by_pointer = after_using(tool, :pointer, dusk, east, south)
+    expect by_pointer != after_using(tool, :idle, dusk, east, south)
+    expect after_using(tool, :keyboard, dusk, east, south) == by_pointer
   }
 }
 

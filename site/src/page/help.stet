@@ -43,6 +43,9 @@ pub view Help() {
         </button>
       </div>
       <Explanation/>
+      <p>
+        "To use a tool by keyboard, Tab to the map. The arrow keys move a cross, in small steps with Shift, and Enter uses the tool there."
+      </p>
       <shortcuts.Sheet commands={commands}/>
     </Dialog>
   }

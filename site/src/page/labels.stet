@@ -20,7 +20,7 @@ pub view Labels() {
   </div>
 }
 
-view Label(at: Vec2, children: view(), ...span) {
+pub view Label(at: Vec2, children: view(), ...span) {
   (left, top) = (F64(at.x * 100 / continent.size), F64(at.y * 100 / continent.size))
 
   <span style.left="{left}%" style.top="{top}%" ...>children()</span>

@@ -2,7 +2,7 @@
 import icons { Icon }
 import shading { Vec2, vec2 }
 import ../world/continent
-import ./labels { Labels }
+import ./labels { Label, Labels }
 import ./state
 
 table Tool | label: Str | tip: Str {
@@ -23,10 +23,30 @@ table icon_of(chosen: Tool) -> icons.Drawing {
 
 var tool = Tool.magnet
 
-// A drag can leave the map, but what's dragged stays on it.
+// The keyboard's pointer. It starts on the followed bird, or wherever the map was last touched.
+var cross = Vec2.zero()
+
+// A drag or a bird can leave the map, but a tool stays on it.
+fn on_map(at: Vec2) -> Vec2 { at.map(miles => miles.clamp(0, continent.size)) }
+
 fn place_of(event: PointerEvent) -> Vec2 {
   (x, y) = (event.x / max(event.width, 1.0), event.y / max(event.height, 1.0))
-  vec2(F32(x.clamp(0.0, 1.0)), F32(y.clamp(0.0, 1.0))) * continent.size
+  on_map(vec2(F32(x), F32(y)) * continent.size)
+}
+
+fn press(key: KeyEvent) {
+  if key.ctrl or key.alt or key.meta { return }
+  miles: F32 = if key.shift { 2 } else { 30 }
+  match key.key {
+    "ArrowLeft" => @cross = on_map(@cross - vec2(miles, 0))
+    "ArrowRight" => @cross = on_map(@cross + vec2(miles, 0))
+    "ArrowUp" => @cross = on_map(@cross - vec2(0, miles))
+    "ArrowDown" => @cross = on_map(@cross + vec2(0, miles))
+    "Enter" | " " => use_tool(@cross)
+    else => return
+  }
+
+  key.prevent_default()
 }
 
 // Whoever moves the magnet wants to see what it does, so the page follows the bird nearest to it.
@@ -50,15 +70,24 @@ pub view Stage() {
     <div
       id="map"
       class="using-{@tool.name}"
+      role="application"
+      aria-label="The map. The arrow keys move a cross, and Enter uses the chosen tool there."
+      tabindex="0"
+      on.focus={if state.report is some(report) { @cross = on_map(report.traveler.at()) }}
+      on.keydown={press(event)}
       on.pointerdown={
         @is_pressed = event.button == 0
         if @is_pressed { use_tool(place_of(event)) }
       }
       on.pointermove={if @is_pressed { use_tool(place_of(event)) }}
-      on.pointerup={@is_pressed = false}
+      on.pointerup={
+        @is_pressed = false
+        @cross = place_of(event)
+      }
       on.pointercancel={@is_pressed = false}
     >
       <Labels/>
+      <Label class="cross" aria-hidden="true" at={@cross}><Icon name={icons.crosshair}/></Label>
     </div>
   </div>
 }

@@ -5,6 +5,9 @@ import ../world/tricks { Tricks, farthest_slide }
 import ./state
 import ./words
 
+// The label has this for the pointer, and the switch inside it for the keyboard's focus.
+const weather_tip = "Turn it off to clear the sky"
+
 pub view TricksPanel() {
   <section class="tricks" aria-label="Tricks">
     <Slider
@@ -33,10 +36,11 @@ pub view TricksPanel() {
         <Icon name={icons.undo_2}/>
         "Remove tricks"
       </button>
-      <label class="end" data-tip="Turn it off to clear the sky">
+      <label class="end" data-tip={weather_tip}>
         <input
           type="checkbox"
           role="switch"
+          data-tip={weather_tip}
           checked={state.world.weather.is_changeable}
           on.change={state.set_changeable_weather(checked)}
         />
