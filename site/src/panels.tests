@@ -182,6 +182,15 @@ test "a lesson can be swapped for another, or ended early" {
   expect tab.texts(css(".caption")) == [""]
 }
 
+test "moving a lesson's magnet doesn't turn it" {
+  tab = open_panels()
+  tab.click("A magnet at dusk")
+  wait(2s)
+  expect tab.value("Turn the magnet") == "-100"
+  tab.press("m")
+  expect tab.value("Turn the magnet") == "-100"
+}
+
 test "the keys pause the world, pick a flock, and put the magnet under it" {
   tab = open_panels()
   tab.press("p")
