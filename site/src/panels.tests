@@ -1,7 +1,8 @@
 // The page's text and controls.
 import shading { Vec2, vec2 }
-import test_tabs { BrowserTab, css, open_blank_tab, open_tab, role, wait }
+import test_tabs { BrowserTab, becomes_true, css, open_blank_tab, open_tab, role, wait }
 import ./helpers { dial_pixel, drag, followed_in, world_after }
+import ./page/lessons { Lesson }
 import ./page/words
 import ./rules/angle
 import ./world/migration { Migration }
@@ -189,6 +190,65 @@ test "moving a lesson's magnet doesn't turn it" {
   expect tab.value("Turn the magnet") == "-100"
   tab.press("m")
   expect tab.value("Turn the magnet") == "-100"
+}
+
+// What the three sliders and the weather's switch show.
+data Settings { sunset: Text, stars: Text, magnet: Text, has_weather: Bool }
+
+fn settings_of(tab: BrowserTab) -> Settings {
+  Settings {
+    sunset: tab.value("Slide the sunset"),
+    stars: tab.value("Rotate the stars"),
+    magnet: tab.value("Turn the magnet"),
+    has_weather: tab.is_checked("Weather"),
+  }
+}
+
+type Touch = sunset | stars | turn_magnet | move_magnet | weather
+
+// Works one control, and makes the change to the settings that the viewer meant by it.
+fn work(tab: BrowserTab, touch: Touch, edit meant: Settings) {
+  match touch {
+    :sunset => {
+      meant.sunset = "11"
+      tab.type("Slide the sunset", meant.sunset)
+    }
+    :stars => {
+      meant.stars = "-22"
+      tab.type("Rotate the stars", meant.stars)
+    }
+    :turn_magnet => {
+      meant.magnet = "33"
+      tab.type("Turn the magnet", meant.magnet)
+    }
+    :move_magnet => tab.press("m")
+    :weather => {
+      meant.has_weather = not meant.has_weather
+      tab.click("Weather")
+    }
+  }
+}
+
+// Starts a lesson, and pauses it once its trick is being played.
+fn pause_in(tab: BrowserTab, lesson: Lesson) {
+  tab.click(lesson.title)
+  expect becomes_true(30s, () => not tab.is_disabled("Remove tricks"))
+  tab.click("Pause")
+}
+
+test "in any lesson, each control changes its own setting and no other" {
+  set_time_limit(5m)
+  lesson = Lesson.all[each(0..Lesson.all.size)]
+  tab = open_panels()
+  tab.set_frame_rate(4)
+  for first in 0..Touch.all.size {
+    pause_in(tab, lesson)
+    var meant = settings_of(tab)
+    for k in 0..Touch.all.size {
+      work(tab, Touch.all[(first + k) % Touch.all.size], edit meant)
+      expect settings_of(tab) == meant
+    }
+  }
 }
 
 test "the keys pause the world, pick a flock, and put the magnet under it" {
