@@ -27,8 +27,9 @@ pub var pace: Pace = if Window.matches_media("(prefers-reduced-motion: reduce)")
 pub var world = opening_world()
 pub var tricks = opening_tricks
 
-// The magnet keeps its turn while it's off the map.
-pub var magnet_turn = 120
+// While the magnet is off the map, it has the turn that the viewer last gave it.
+var chosen_turn = 120
+pub live magnet_turn = @tricks.magnet?.turn else @chosen_turn
 
 // The part of the next tick that has gone by.
 var progress = 0.0
@@ -114,8 +115,8 @@ pub fn turn_stars(degrees: Int) { @tricks.stars = degrees }
 pub fn move_magnet(at: Vec2) { @tricks.magnet = Magnet { at, turn: @magnet_turn } }
 
 pub fn turn_magnet(degrees: Int) {
-  @magnet_turn = degrees
-  if @tricks.magnet is some(magnet) { move_magnet(magnet.at) }
+  @chosen_turn = degrees
+  if edit @tricks.magnet is some(magnet) { magnet.turn = degrees }
 }
 
 pub fn remove_tricks() { @tricks = Tricks {} }

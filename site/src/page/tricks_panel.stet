@@ -27,7 +27,7 @@ pub view TricksPanel() {
     <Slider
       cue={:field}
       label="Turn the magnet"
-      degrees={state.tricks.magnet?.turn else state.magnet_turn}
+      degrees={state.magnet_turn}
       most={180}
       on.turn={state.turn_magnet(value)}
     />
