@@ -192,6 +192,26 @@ test "moving a lesson's magnet doesn't turn it" {
   expect tab.value("Turn the magnet") == "-100"
 }
 
+test "a trick that's set up during a lesson's last caption outlasts the lesson" {
+  set_time_limit(3m)
+  tab = open_panels()
+  tab.click("A flock divided")
+  wait(26s)
+  tab.type("Slide the sunset", "30")
+  expect tab.is_visible("End the lesson")
+  wait(6s)
+  expect not tab.is_visible("End the lesson") and tab.value("Slide the sunset") == "30"
+}
+
+test "weather that's switched off during a lesson stays off" {
+  tab = open_panels()
+  tab.click("A flock divided")
+  tab.click("Weather")
+  tab.click("Weather")
+  tab.click("End the lesson")
+  expect not tab.is_checked("Weather")
+}
+
 // What the three sliders and the weather's switch show.
 data Settings { sunset: Text, stars: Text, magnet: Text, has_weather: Bool }
 
