@@ -271,6 +271,30 @@ test "in any lesson, each control changes its own setting and no other" {
   }
 }
 
+test "ending any lesson takes back its own trick, and keeps whatever the viewer has set" {
+  set_time_limit(5m)
+  lesson = Lesson.all[each(0..Lesson.all.size)]
+  tab = open_panels()
+  tab.set_frame_rate(4)
+  for touch in Touch.all {
+    had_weather = tab.is_checked("Weather")
+    pause_in(tab, lesson)
+    var meant = settings_of(tab)
+
+    // Twice, so that the switch ends up where the lesson had put it.
+    for _ in 0..2 { work(tab, touch, edit meant) }
+    tab.click("End the lesson")
+    now = settings_of(tab)
+    expect now.sunset == if touch == :sunset { meant.sunset } else { "0" }
+    expect now.stars == if touch == :stars { meant.stars } else { "0" }
+    expect now.has_weather == (had_weather and touch != :weather)
+
+    has_magnet = touch == :move_magnet or (touch == :turn_magnet and lesson is :magnet | :split)
+    expect not has_magnet or now.magnet == meant.magnet
+    expect tab.is_enabled("Remove tricks") == (has_magnet or touch is :sunset | :stars)
+  }
+}
+
 test "the keys pause the world, pick a flock, and put the magnet under it" {
   tab = open_panels()
   tab.press("p")
