@@ -42,6 +42,14 @@ pub fn Showing.direct(self, edit world: Migration, edit tricks: Tricks) {
   if @lesson == :split and stage.tick == first_tick { world.weather.paint(:haze, @nest) }
 }
 
+// Removes the tricks that are as the lesson left them. Any that the viewer has changed are theirs.
+pub fn Showing.take_back(self, edit tricks: Tricks, now: Int) {
+  played = @stage(now)?.tricks else return
+  if tricks.sunset == played.sunset { tricks.sunset = 0 }
+  if tricks.stars == played.stars { tricks.stars = 0 }
+  if tricks.magnet == played.magnet { tricks.magnet = none }
+}
+
 pub fn Showing.is_over(self, now: Int) -> Bool {
   length = match @lesson {
     :magnet | :sunset => next_dawn

@@ -123,28 +123,30 @@ pub fn remove_tricks() { @tricks = Tricks {} }
 
 pub fn paint(kind: Kind, at: Vec2) { @world.weather.paint(kind, at) }
 
-pub fn set_changeable_weather(is_on: Bool) { @world.weather.set_changeable(is_on) }
+// A lesson needs a clear sky, and the viewer gets this back when it's over.
+var wants_weather = true
+
+pub fn set_changeable_weather(is_on: Bool) {
+  @wants_weather = is_on
+  @world.weather.set_changeable(is_on)
+}
 
 // ## Lessons
 
 pub var showing: Showing? = none
 
-// A lesson needs a clear sky, and the viewer gets the weather back when it's over.
-var had_weather = true
-
 pub fn begin_lesson(lesson: Lesson) {
-  if @showing is none { @had_weather = @world.weather.is_changeable }
   @showing = Showing(lesson, @world.tick)
   @pace = :normal
-  set_changeable_weather(false)
+  @world.weather.set_changeable(false)
   remove_tricks()
 }
 
 pub fn end_lesson() {
-  if @showing is none { return }
+  lesson = @showing else return
+  lesson.take_back(edit @tricks, @world.tick)
   @showing = none
-  if @had_weather { set_changeable_weather(true) }
-  remove_tricks()
+  if @wants_weather { @world.weather.set_changeable(true) }
 }
 
 fn keep_teaching() {
