@@ -183,6 +183,19 @@ test "a lesson can be swapped for another, or ended early" {
   expect tab.texts(css(".caption")) == [""]
 }
 
+test "a lesson follows one of its own fledglings, though misled birds have strayed to their nest" {
+  set_time_limit(3m)
+  tab = open_panels()
+  tab.set_frame_rate(4)
+  tab.type("Slide the sunset", "90")
+  tab.click("Fast forward")
+  wait(35s)
+  tab.click("A turned sky")
+  wait(2s)
+  expect tab.texts(css(".clock h2")) == ["Day 15, daylight"]
+  expect tab.texts(css(".bird small")) == ["fledged on day 15"]
+}
+
 test "moving a lesson's magnet doesn't turn it" {
   tab = open_panels()
   tab.click("A magnet at dusk")
