@@ -3,6 +3,7 @@ import shading { Vec2 }
 import ../world/clock { dawn_begins, dusk_begins, night_begins, ticks_per_day }
 import ../world/continent
 import ../world/migration { Migration }
+import ../world/traveler { Traveler }
 import ../world/tricks { Magnet, Tricks }
 
 pub table Lesson | title: Str {
@@ -33,6 +34,17 @@ pub fn Showing.new(lesson: Lesson, now: Int) -> Showing {
 // The stage that the lesson has reached, or none before its first.
 pub fn Showing.stage(self, now: Int) -> Stage? {
   @stages().last_where(stage => @morning + stage.tick <= now)
+}
+
+// The bird to follow, which has to be one that the captions are about.
+pub fn Showing.subject(self, world: Migration) -> Traveler? {
+  claim if result is some(one) {
+    one.flock == clock.day_of(@morning)
+  } else {
+    every one in world.travelers { one.flock != clock.day_of(@morning) }
+  }
+
+  world.travelers.min_by(one => (one.at() - @nest).length_squared())
 }
 
 // Does to the world whatever is due at this tick. Between stages the viewer is free to interfere.

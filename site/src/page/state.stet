@@ -152,6 +152,9 @@ pub fn end_lesson() {
 fn keep_teaching() {
   lesson = @showing else return
   lesson.direct(edit @world, edit @tricks)
-  if @world.tick == lesson.morning + lessons.first_tick { follow_nearest(lesson.nest) }
+  if @world.tick == lesson.morning + lessons.first_tick {
+    @followed_id = lesson.subject(@world)?.id
+  }
+
   if lesson.is_over(@world.tick) { end_lesson() }
 }
