@@ -44,7 +44,8 @@ pub fn Showing.subject(self, world: Migration) -> Traveler? {
     every one in world.travelers { one.flock != clock.day_of(@morning) }
   }
 
-  world.travelers.min_by(one => (one.at() - @nest).length_squared())
+  flock = world.travelers.filter(one => one.flock == clock.day_of(@morning))
+  flock.min_by(one => (one.at() - @nest).length_squared())
 }
 
 // Does to the world whatever is due at this tick. Between stages the viewer is free to interfere.
