@@ -62,3 +62,19 @@ test "weather takes the cues away" {
   expect Cue.all.map(cue => availability(blind, cue))
     == ["hidden by haze", "hidden by cloud", "lost in an aurora"]
 }
+
+test "a trick that the bird has already corrected for isn't blamed" {
+  var world = Migration()
+  turned = Tricks { stars: 70 }
+  _ = at(edit world, 80, tricks: Tricks { ..turned, magnet: Magnet { at: nest, turn: 100 } })
+  night = at(edit world, 140, tricks: turned)
+  expect angle.gap(0, night.needle(:stars) else panic("the night is clear")) < noticeable
+  expect tell(night)
+    == "A false correction to the field puts its south {-error_near(night, -60)}° too far east."
+}
+
+test "the cues aren't called true while one is turned a little" {
+  var world = Migration()
+  _ = at(edit world, 80, tricks: Tricks { sunset: 50 })
+  expect not tell(at(edit world, 120, tricks: Tricks { stars: 8 })).contains("The cues are true")
+}
