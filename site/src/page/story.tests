@@ -1,3 +1,4 @@
+import shading { Vec2 }
 import ../world/migration { Migration }
 import ../world/tricks { Magnet, Tricks }
 
@@ -77,4 +78,39 @@ test "the cues aren't called true while one is turned a little" {
   var world = Migration()
   _ = at(edit world, 80, tricks: Tricks { sunset: 50 })
   expect not tell(at(edit world, 120, tricks: Tricks { stars: 8 })).contains("The cues are true")
+}
+
+fn tricks_at(at: Vec2, turns: (i8, i8)) -> Tricks {
+  Tricks { stars: turns.0, magnet: if turns.1 == 0 { none } else { Magnet { at, turn: turns.1 } } }
+}
+
+// How far wrong a needle is, which is not at all if it can't be read.
+fn error_of(report: Report, cue: Cue) -> Int { angle.gap(0, report.needle(cue) else 0) }
+
+// The story is held up against what the same bird would sense with no tricks.
+test "whatever was played at dusk and is played now, a story blames just what misleads the bird" (
+  sunset: i8,
+  at_dusk: (i8, i8),
+  by_night: (i8, i8),
+  keeps_stars: Bool,
+) {
+  var world = Migration()
+  _ = at(edit world, 80, tricks: Tricks { ..tricks_at(nest, at_dusk), sunset: Int(sunset) % 91 })
+  _ = at(edit world, 95)
+  for one in world.travelers {
+    tricks = tricks_at(one.at(), (if keeps_stars { at_dusk.0 } else { by_night.0 }, by_night.1))
+    (report, untricked) = (Report.on(one, world, tricks), Report.on(one, world, Tricks {}))
+    story = tell(report)
+    expect story.starts_with("Flying south") == (angle.gap(0, report.south() else 0) < 150)
+    if story.contains("The cues are true") { expect report.senses == untricked.senses }
+
+    for cue in Cue.all {
+      if story.contains("a trick on {name_of(cue)}") {
+        expect report.senses.reading(cue) != untricked.senses.reading(cue)
+        expect error_of(report, cue) >= 150
+      } else if story.contains("correction to {name_of(cue)}") {
+        expect error_of(report, cue) >= 150 and one.bird.mind.compass(cue).correction != 0
+      }
+    }
+  }
 }
