@@ -48,10 +48,16 @@ fn in_flight(report: Report) -> Text {
     return "Flying south by {sensed.map(name_of).join(" and ")}."
   }
 
-  if sensed.first_where(cue => is_noticeable(report.senses.reading(cue) else 0)) is some(liar) {
-    "Misled by a trick on {name_of(liar)}, it puts south {off_south(south)}."
-  } else {
+  // The needle that's most wrong is to blame, for its trick or its correction, whichever is larger.
+  worst = sensed.max_by(cue => size_of(report.needle(cue) else panic("it's sensed")))
+    else panic("a bird with a south senses some cue")
+  correction = report.traveler.bird.mind.compass(worst).correction
+  if size_of(report.turned.reading(worst)) > size_of(correction) {
+    "Misled by a trick on {name_of(worst)}, it puts south {off_south(south)}."
+  } else if sensed.all(cue => report.turned.reading(cue) == 0) {
     "The cues are true, but a false correction puts its south {off_south(south)}."
+  } else {
+    "A false correction to {name_of(worst)} puts its south {off_south(south)}."
   }
 }
 
@@ -70,7 +76,7 @@ fn at_dusk(report: Report) -> Text {
     return "Correcting {pupils.map(name_of).join(" and ")} against {name_of(teacher)}."
   }
 
-  south = report.south() else 0
+  south = report.south() else panic("it senses two cues")
   if is_noticeable(south) {
     "Its compasses agree, but on a south {off_south(south)}."
   } else {
@@ -78,7 +84,9 @@ fn at_dusk(report: Report) -> Text {
   }
 }
 
-fn is_noticeable(error: Angle) -> Bool { angle.gap(0, error) >= noticeable }
+fn size_of(error: Angle) -> Int { angle.gap(0, error) }
+
+fn is_noticeable(error: Angle) -> Bool { size_of(error) >= noticeable }
 
 fn off_south(error: Angle) -> Text {
   "{angle.to_degrees(error).abs()}° too far {if error > 0 { "west" } else { "east" }}"

@@ -80,8 +80,8 @@ test "the cues aren't called true while one is turned a little" {
   expect not tell(at(edit world, 120, tricks: Tricks { stars: 8 })).contains("The cues are true")
 }
 
-fn tricks_at(at: Vec2, turns: (i8, i8)) -> Tricks {
-  Tricks { stars: turns.0, magnet: if turns.1 == 0 { none } else { Magnet { at, turn: turns.1 } } }
+fn tricks_at(at: Vec2, turns: (i8?, i8?)) -> Tricks {
+  Tricks { stars: turns.0 else 0, magnet: turns.1.map(turn => Magnet { at, turn }) }
 }
 
 // How far wrong a needle is, which is not at all if it can't be read.
@@ -90,8 +90,8 @@ fn error_of(report: Report, cue: Cue) -> Int { angle.gap(0, report.needle(cue) e
 // The story is held up against what the same bird would sense with no tricks.
 test "whatever was played at dusk and is played now, a story blames just what misleads the bird" (
   sunset: i8,
-  at_dusk: (i8, i8),
-  by_night: (i8, i8),
+  at_dusk: (i8?, i8?),
+  by_night: (i8?, i8?),
   keeps_stars: Bool,
 ) {
   var world = Migration()
