@@ -160,6 +160,14 @@ test "a trail is colored by the cue that the weather leaves" {
   expect strokes.all(stroke => stroke.steering.stars == stars and stroke.steering.field == field)
 }
 
+test "a trail that ends at a roost is gray to its end, as the bird came in by sight" {
+  var migration = Migration()
+  run_until(edit migration, 1, 30)
+  strokes = migration.trails.sheets.flat_map(sheet => sheet.strokes)
+  landing = strokes.filter(stroke => stroke.time > clock.dawn_begins + 4)
+  expect landing.size > 80 and landing.count(stroke => stroke.steering != Steering {}) == 0
+}
+
 // The flock is well inside the weather, since a report is made before the edges next drift.
 test "a report gives the senses that the bird goes on to use" {
   var migration = overcast(each(Kind.haze, Kind.cloud, Kind.aurora))
