@@ -168,6 +168,28 @@ test "a trail that ends at a roost is gray to its end, as the bird came in by si
   expect landing.size > 80 and landing.count(stroke => stroke.steering != Steering {}) == 0
 }
 
+test "at any hour, a stroke has a compass's color just when the bird last flew by a compass" {
+  set_time_limit(2m)
+  tricks = each(Tricks {}, Tricks { sunset: 60 }, Tricks { stars: 180 })
+  var migration = Migration(has_weather: true), by_compass = Set<u32>()
+  while migration.tick < 4 * clock.ticks_per_day {
+    is_night = clock.phase_of(migration.tick) == :night
+    migration.step(tricks)
+    for one in migration.travelers.filter(one => one.at() != one.was_at) {
+      (bird, id) = (one.bird, u32.wrap(one.id))
+      is_migrating = is_night and bird.body.fat > 160
+      has_cue = bird.senses.has(:stars) or bird.senses.has(:field)
+      _ = by_compass.swap_remove(id)
+      if has_cue and (is_migrating or bird.landfall == :out_of_sight) { by_compass.add(id) }
+    }
+
+    today = migration.trails.sheets.last() else continue
+    for stroke in today.strokes.filter(stroke => stroke.time == F32(migration.tick)) {
+      expect (stroke.steering.stars + stroke.steering.field > 0) == by_compass.has(stroke.bird)
+    }
+  }
+}
+
 // The flock is well inside the weather, since a report is made before the edges next drift.
 test "a report gives the senses that the bird goes on to use" {
   var migration = overcast(each(Kind.haze, Kind.cloud, Kind.aurora))
