@@ -53,7 +53,7 @@ pub fn trail_tips(migration: Migration, time: F32) -> List<Stroke> {
     from: one.trail_end,
     to: one.seen_at(time - F32(migration.tick)),
     time,
-    steering: Steering.of(one.bird, migration.tick - 1),
+    steering: one.steering,
   })
 }
 

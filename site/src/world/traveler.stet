@@ -22,14 +22,15 @@ pub type Fate = arrived | stayed | drowned
 // What all the birds share in one tick.
 pub data Scene { tick: Int, tricks: Tricks, weather: read Weather, chorus: Chorus }
 
-// A flock is known by the day that it set out. `was_at` is where the bird was a tick ago, and
-// `trail_end` is where its last stroke ended.
+// A flock is known by the day that it set out. `was_at` is where the bird was a tick ago,
+// `trail_end` is where its last stroke ended, and `steering` is what it last flew by.
 pub type Traveler {
   pub readonly id: Int,
   pub readonly flock: Int,
   pub readonly bird: Bird,
   pub readonly was_at: Vec2,
   pub readonly trail_end: Vec2,
+  pub readonly steering: Steering = Steering {},
   food: u8,
 }
 
@@ -125,7 +126,10 @@ pub fn Traveler.step(edit self, scene: Scene) -> Fate? {
   was_flying = @is_flying()
   @was_at = @at()
   @bird.step(@surroundings(scene))
-  if @is_flying() { return none }
+  if @is_flying() {
+    @steering = Steering.of(@bird, scene.tick)
+    return none
+  }
 
   if was_flying {
     if not continent.is_land(@at()) { return Fate.drowned }
@@ -145,7 +149,7 @@ pub fn Traveler.next_stroke(edit self, tick: Int) -> Stroke? {
     from,
     to: @was_at,
     time: F32(tick),
-    steering: Steering.of(@bird, tick - 1),
+    steering: @steering,
   }
 }
 
