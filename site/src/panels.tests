@@ -437,6 +437,14 @@ test "the map, the tools and the panels fit side by side in any window" {
   expect map.width >= 360.0 and not map.overlaps(tools)
 }
 
+test "the Follow button is on the screen of a phone that's on its side" {
+  set_time_limit(3m)
+  tab = open_panels()
+  tab.resize(568, 320)
+  button = tab.bounding_box("Follow")
+  expect button.x + button.width <= 568.0
+}
+
 test "no run of clicks and keys makes the page panic" {
   set_time_limit(3m)
   open_panels().run_random_steps(40)
