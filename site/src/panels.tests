@@ -445,6 +445,24 @@ test "the Follow button is on the screen of a phone that's on its side" {
   expect button.x + button.width <= 568.0
 }
 
+test "every tool is wholly on the screen and clear of the panels, in windows from 320 pixels up" {
+  set_time_limit(5m)
+  tab = open_panels()
+  tab.click("Pause")
+  sides = [320, 360, 440, 480, 568, 640, 780, 1149, 1150]
+  for width in sides {
+    for height in sides {
+      tab.resize(width, height)
+      panels = tab.bounding_boxes(css(".panel section"))
+      for box in tab.bounding_boxes(css(".tools button")) {
+        expect box.x >= 0.0 and box.x + box.width <= F64(width)
+        expect box.y >= 0.0 and box.y + box.height <= F64(height)
+        expect panels.all(panel => not panel.overlaps(box))
+      }
+    }
+  }
+}
+
 test "no run of clicks and keys makes the page panic" {
   set_time_limit(3m)
   open_panels().run_random_steps(40)
