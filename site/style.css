@@ -48,7 +48,7 @@ h1 { margin: 0; font-size: 1.75rem; font-weight: 500; letter-spacing: 0.01em; }
 .labels .region { font-size: max(1.55cqmin, 8px); letter-spacing: 0.3em; text-transform: uppercase; color: #c9d4f08c; }
 .labels .stop { margin-top: -2.3cqmin; font-size: 1.35cqmin; font-style: italic; color: #c9d4f070; }
 @container (width < 560px) or (height < 560px) { .labels .stop { display: none; } }
-.tools { grid-area: tools; justify-self: center; margin-bottom: 0.75rem; background: #0b1226b0; }
+.tools { grid-area: tools; justify-self: center; flex-wrap: wrap; justify-content: center; max-width: 100%; margin-bottom: 0.75rem; background: #0b1226b0; }
 .tools button[aria-pressed="true"] { background: #2b3a73; color: white; }
 
 .dial { margin: 0; }
@@ -136,8 +136,8 @@ h2 { margin: 0; font-size: 1.2rem; font-weight: 500; }
   .panel > header, .clock { order: -1; }
 }
 
-/* A tall window has that column under the map. */
-@media (width < 1150px) and (orientation: portrait) {
+/* A tall window has that column under the map, and so does one with no room for it at the side. */
+@media (width < 1150px) and (orientation: portrait), (width < 560px) {
   main { grid-template: "stage" min(100vw, 60dvh) "tools" auto "panels" minmax(0, 1fr) / minmax(0, 1fr); }
   .panels { padding-inline: max(1.4rem, 50vw - 15rem); border-top: 1px solid var(--line); }
 }

@@ -449,7 +449,7 @@ test "every tool is wholly on the screen and clear of the panels, in windows fro
   set_time_limit(5m)
   tab = open_panels()
   tab.click("Pause")
-  sides = [320, 360, 440, 480, 568, 640, 780, 1149, 1150]
+  sides = [320, 360, 440, 559, 560, 640, 780, 1149, 1150]
   for width in sides {
     for height in sides {
       tab.resize(width, height)
