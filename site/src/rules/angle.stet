@@ -29,9 +29,13 @@ pub fn turn(from: Angle, to: Angle) -> Angle {
 
 pub fn gap(a: Angle, b: Angle) -> Int { Int(turn(a, b)).abs() }
 
+pub spec fn is_between(a: Angle, between: Angle, b: Angle) -> Bool {
+  gap(a, between) + gap(between, b) == gap(a, b)
+}
+
 // A direction on the shorter arc between two others, which is nearer to the heavier one.
 pub fn blend(a: Angle, a_weight: Weight, b: Angle, b_weight: Weight) -> Angle {
-  claim gap(a, result) + gap(result, b) == gap(a, b)
+  claim is_between(a, result, b)
   claim if gap(a, b) * b_weight >= a_weight + b_weight { result != a }
   claim if a_weight >= b_weight { gap(a, result) <= gap(result, b) }
   claim if a_weight <= b_weight { gap(result, b) <= gap(a, result) + 1 }

@@ -63,6 +63,16 @@ pub fn Bird.step(edit self, around: Surroundings) {
     turns_toward(old @heading, @heading, own.south + @leaning)
   }
 
+  // In company, it turns toward some way between that one and the way of the calls that it hears.
+  claim if old @body.is_flying
+      and not (old self).seeks_land(around.conditions.phase)
+      and around.calls is some(heard) {
+    own = @mind.opinion(@senses).map(opinion => angle.wrap(opinion.south + @leaning))
+    @wish(heard) is some(way)
+      and turns_toward(old @heading, @heading, way)
+      and angle.is_between(own else heard.south, way, heard.south)
+  }
+
   // Nothing else tells it the way. With no land in sight, it turns back by that same south, and
   // with nothing at all to go by, it doesn't turn.
   claim if (old self).seeks_land(around.conditions.phase)
@@ -120,6 +130,9 @@ pub fn Bird.wish(self, calls: Opinion?) -> Angle? {
 
 // A bird migrates only by night, and only until it's down to its reserve.
 pub fn Bird.seeks_land(self, phase: Phase) -> Bool {
+  // The figure is README.md's, so that `reserve` can't grow unnoticed.
+  claim result == (@body.is_flying and not (phase == :night and @body.fat > 160))
+
   @body.is_flying and (phase != :night or @body.fat <= reserve)
 }
 

@@ -15,6 +15,17 @@ pub proof fn hidden_compasses_have_no_say(a: Mind, b: Mind, senses: Senses, cue:
   }
 }
 
+// A bird has no south but its needles'. If all that it can read are near some direction, however
+// false, then so is its opinion.
+pub proof fn a_shared_error_is_believed(mind: Mind, senses: Senses, error: Angle, spread: Int) {
+  require spread < 90 * degree
+  require every seen: Cue {
+    if mind.needle(seen, senses) is some(needle) { gap(error, needle) <= spread }
+  }
+
+  claim if mind.opinion(senses) is some(own) { gap(error, own.south) <= spread }
+}
+
 // A correction doesn't fade. Even a false one is kept until another compass contradicts it.
 pub proof fn corrections_last_until_contradicted(before: Mind, senses: Senses, cue: Cue) {
   require every other: Cue {
