@@ -26,8 +26,17 @@ pub fn Chorus.new(callers: [Caller]) -> Chorus {
   Chorus { calls: calls.sorted_by(call => call.at.x) }
 }
 
+// Some other bird is calling within README.md's 24 miles of this one.
+pub spec fn Chorus.has_neighbor(self, id: Int, at: Vec2) -> Bool {
+  any call in @calls {
+    call.id != id and not ((call.at - at).length_squared() > 24 * 24)
+  }
+}
+
 // The way that the birds around this one are flying. They count for less the more they disagree.
 pub fn Chorus.heard_by(self, id: Int, at: Vec2) -> Opinion? {
+  claim if result is not none { @has_neighbor(id, at) }
+
   var sum = Vec2.zero(), count: F32 = 0
   for call in @calls[@calls.partition_point(call => call.at.x < at.x - earshot)..] {
     if call.at.x > at.x + earshot { break }

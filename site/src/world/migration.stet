@@ -24,6 +24,8 @@ pub type Migration {
   pub readonly trails: Trails = Trails(),
   pub readonly tally: Tally = Tally {},
 }
+  // So no bird that's already here can pass for a fledgling in `step`.
+  claim every one in @travelers { one.id < @tally.fledged }
 
 pub fn Migration.new(has_weather: Bool = false) -> Migration {
   Migration { weather: Weather(has_weather) }

@@ -67,7 +67,7 @@ pub spec fn is_in_sight(from: Vec2, place: Vec2) -> Bool { (place - from).length
 // `perch` is this bird's spot in a roost, measured from the middle.
 pub fn refuge(at: Vec2, perch: Vec2 = Vec2.zero()) -> Refuge {
   claim if result is :stop(place) | :shore(place) { is_in_sight(at, place) }
-  claim if result == :land_below { continent.is_land(at) }
+  claim if result is not :stop(_) { (result == :land_below) == continent.is_land(at) }
 
   stop = all.min_by(stop => detour(at, stop.at)) else panic("the continent has stops")
 

@@ -4,7 +4,7 @@ import shading { Vec2, direction, noise, sqrt, vec2 }
 import ../rules/angle { Angle }
 import ../rules/bird { Bird, Landfall, Surroundings }
 import ../rules/body { Place, mile }
-import ../rules/mind { Mind, Trust }
+import ../rules/mind { Mind, Trust, after_comparing }
 import ../rules/senses { Cue, Sky }
 import ./calls { Chorus }
 import ./clock
@@ -85,16 +85,28 @@ pub spec fn Traveler.sensed_fairly(self, weather: Weather, tick: Int) -> Bool {
 }
 
 // This is the same bird a tick later. It has kept all that it had learned, unless it was on the
-// ground at dusk, and it has gone no farther than it paid for.
+// ground at dusk, when it compared what it sensed just once. It has gone no farther than it paid
+// for, and has fed only on the ground by day.
 pub spec fn Traveler.follows_from(self, before: Traveler, tick: Int) -> Bool {
   (was, now) = (before.bird.body, @bird.body)
   (east, south) = (now.at.east - was.at.east, now.at.south - was.at.south)
   paid_for = max(was.fat - now.fat, 0) * mile
   could_learn = clock.phase_of(tick) == :dusk and not was.is_flying
+  could_feed = clock.phase_of(tick) == :day and not was.is_flying
   @id == before.id
-    and (@bird.mind == before.bird.mind or could_learn)
+    and @bird.mind
+      == (if could_learn {
+        after_comparing(before.bird.mind, @bird.senses)
+      } else {
+        before.bird.mind
+      })
     and east * east + south * south <= paid_for * paid_for
     and (now.fat <= was.fat or not was.is_flying)
+    and (if could_feed {
+      now.fat_gained >= was.fat_gained
+    } else {
+      now.fat_gained == was.fat_gained
+    })
 }
 
 // Returns the bird's fate, if its journey ends with this tick.
@@ -144,13 +156,7 @@ pub fn Traveler.step(edit self, scene: Scene) -> Fate? {
 pub fn Traveler.next_stroke(edit self, tick: Int) -> Stroke? {
   if @trail_end == @was_at { return none }
   from = replace(edit @trail_end, @was_at)
-  Stroke {
-    bird: u32.wrap(@id),
-    from,
-    to: @was_at,
-    time: F32(tick),
-    steering: @steering,
-  }
+  Stroke { bird: u32.wrap(@id), from, to: @was_at, time: F32(tick), steering: @steering }
 }
 
 // This way leads to the bird's perch at a stop that it can see, or to a shore that it can see.
@@ -164,6 +170,7 @@ spec fn Traveler.sees_land(self, way: Angle) -> Bool {
 
 fn Traveler.surroundings(self, scene: Scene) -> Surroundings {
   claim if result.landfall is :toward(way) { @sees_land(way) }
+  claim if result.calls is not none { scene.chorus.has_neighbor(@id, @at()) }
 
   phase = clock.phase_of(scene.tick)
 
