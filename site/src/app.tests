@@ -1,5 +1,5 @@
 // What the GPU draws. The page's text and controls are tested in panels.tests.
-import shading { Vec2, rgba, vec2 }
+import shading { Vec2, direction, rgba, vec2 }
 import test_tabs { BrowserTab, TestColor, css, open_blank_tab, wait }
 import ./draw/chart
 import ./draw/dome
@@ -13,6 +13,7 @@ import ./world/report { Report }
 import ./world/stops
 import ./world/traveler { Fate }
 import ./world/tricks { Tricks }
+import ./world/weather { Kind, Weather }
 
 with test_tabs
 
@@ -186,6 +187,24 @@ test "a red ember marks where a bird was lost, and a gray one where a bird gave 
   expect is_gray(color_of(tab, gave_up)) and sparkle(tab, gave_up) > 60
 }
 
+// The median red on a circle, which a trail that crosses it doesn't change.
+fn red_around(tab: BrowserTab, middle: Vec2, radius: F32) -> Int {
+  List.filled_by(16, k => color_of(tab, middle + direction(F32(k) * 0.393) * radius).r).sorted()[8]
+}
+
+test "a ripple spreads from the place where a bird has just arrived" {
+  set_time_limit(12m)
+  tab = open_world(height: 760)
+  skip(tab, 1600ms)
+  world = world_after(18)
+  arrival = world.endings.first_where(ending => ending.tick == world.tick - 8)
+    else panic("one bird has come down ahead of its flock")
+  expect red_around(tab, arrival.at, 9.5) > red_around(tab, arrival.at, 16.5) + 20
+
+  skip(tab, 500ms)
+  expect red_around(tab, arrival.at, 16.5) > red_around(tab, arrival.at, 9.5) + 20
+}
+
 test "the world outlives the GPU, and is drawn again when that comes back" {
   set_time_limit(12m)
   tab = open_world()
@@ -223,6 +242,46 @@ test "painted on the open sea, haze is golden, cloud is pale blue and an aurora 
   expect haze.r > 35 and haze.r > haze.b
   expect cloud.b > 70 and cloud.b > cloud.g > cloud.r
   expect aurora.g > 40 and aurora.g > aurora.r + 15
+}
+
+fn difference(a: TestColor, b: TestColor) -> Int {
+  (a.r - b.r).abs() + (a.g - b.g).abs() + (a.b - b.b).abs()
+}
+
+test "each kind of weather is drawn out to the edge that the birds go by, and fades just past it" {
+  set_time_limit(12m)
+  tab = open_world()
+  tab.set_gpu_drawing(false)
+  tab.click("Pause")
+  tab.click("Weather")
+  skip(tab, 0s)
+
+  middles = [vec2(300, 1250), vec2(1200, 1250), vec2(750, 900)]
+  offsets = List.filled_by(17 * 17, k => vec2(F32(k % 17 - 8), F32(k / 17 - 8)) * 21)
+  clear = middles.map(middle => offsets.map(offset => color_of(tab, middle + offset)))
+  tab.set_gpu_drawing(false)
+  var weather = Weather(false)
+  for k, tool in ["Haze", "Cloud", "Aurora"] {
+    tab.click(tool)
+    drag(tab, middles[k], middles[k])
+    weather.paint(Kind.all[k], middles[k])
+  }
+
+  skip(tab, 0s)
+  for k, kind in Kind.all {
+    var inside = List<Int>(), outside = List<Int>()
+    for n, offset in offsets {
+      at = middles[k] + offset
+      (depth, change) = (weather.depth(kind, at), difference(color_of(tab, at), clear[k][n]))
+      if 5 < depth < 25 { inside.push(change) }
+      if -40 < depth < -20 { outside.push(change) }
+      if depth < -45 { expect change <= 1 }
+    }
+
+    // Wisps and billows reach past the edge here and there.
+    expect inside.size > 15 and inside.all(change => change > 3)
+    expect outside.count(change => change <= 1) * 3 > outside.size * 2
+  }
 }
 
 fn is_red(color: TestColor) -> Bool { color.r > 120 and color.r > color.g + 50 }
