@@ -170,6 +170,7 @@ spec fn Traveler.sees_land(self, way: Angle) -> Bool {
 
 fn Traveler.surroundings(self, scene: Scene) -> Surroundings {
   claim if result.landfall is :toward(way) { @sees_land(way) }
+  claim if result.landfall == :out_of_sight { not continent.is_land(@at()) }
   claim if result.calls is not none { scene.chorus.has_neighbor(@id, @at()) }
 
   phase = clock.phase_of(scene.tick)
