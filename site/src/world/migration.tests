@@ -56,6 +56,73 @@ test "a magnet at dusk bends that night's flight after it's gone, and the next n
   expect course_on(edit migration, 1).abs() < 5
 }
 
+const midnight = (clock.night_begins + clock.dawn_begins) / 2
+
+// A world at its first nightfall, whose flock has had these tricks since it hatched.
+fn misled_by(tricks: Tricks) -> Migration {
+  var migration = Migration()
+  run_until(edit migration, 0, clock.night_begins, tricks: tricks)
+  migration
+}
+
+fn mean_degrees(angles: [Int]) -> F64 { F64(angles.sum()) / F64(angles.size) / 10.0 }
+
+// The mean heading of those of the first flock that are flying at a midnight.
+fn heading_on(edit migration: Migration, night: Int) -> F64 {
+  run_until(edit migration, night, midnight)
+  flying = migration.travelers.filter(one => one.flock == 0 and one.is_flying())
+  mean_degrees(flying.map(one => Int(one.bird.heading)))
+}
+
+// The first flock's mean correction to a cue at a midnight.
+fn correction_on(edit migration: Migration, night: Int, cue: Cue) -> F64 {
+  run_until(edit migration, night, midnight)
+  flock = migration.travelers.filter(one => one.flock == 0)
+  mean_degrees(flock.map(one => Int(one.bird.mind.compass(cue).correction)))
+}
+
+// How far west the first flock flies on each of five nights, next to one that was never tricked.
+fn bends_after(tricks: Tricks) -> List<F64> {
+  var tricked = misled_by(tricks), left_alone = Migration(), bends = List<F64>()
+  for night in 0..5 {
+    bends.push(heading_on(edit tricked, night) - heading_on(edit left_alone, night))
+  }
+
+  bends
+}
+
+fn magnet_at_nest(turn: Int) -> Tricks { Tricks { magnet: Magnet { at: nest_on(0), turn } } }
+
+test "one dusk on a magnet bends two nights' flights, and the fifth is true again" {
+  (turn, side) = each((120, -1.0), (-120, 1.0))
+  bends = bends_after(magnet_at_nest(turn))
+  expect bends[0] * side >= 25.0
+  expect bends[1] * side >= 8.0
+  expect bends[4].abs() < 4.0
+}
+
+test "an honest dusk leaves 30% to 55% of what the magnet taught" {
+  var migration = misled_by(magnet_at_nest(each(120, -120)))
+  first = correction_on(edit migration, 0, :field)
+  expect 0.3 <= correction_on(edit migration, 1, :field) / first <= 0.55
+}
+
+test "one false sunset bends two nights' flights, and the fifth is true again" {
+  bends = bends_after(Tricks { sunset: 45 })
+  expect bends[0] >= 22.0
+  expect bends[1] >= 8.0
+  expect bends[4].abs() < 4.0
+}
+
+test "a hazy dusk leaves both of a false sunset's corrections as they were" {
+  cue = each(Cue.stars, Cue.field)
+  var migration = misled_by(Tricks { sunset: 45 })
+  first = correction_on(edit migration, 0, cue)
+  run_until(edit migration, 1, 30)
+  for at in migration.travelers.map(one => one.at()) { migration.weather.paint(:haze, at) }
+  expect first > 20.0 and (correction_on(edit migration, 1, cue) - first).abs() <= 5.0
+}
+
 test "a magnet that's gone before dusk teaches nothing" {
   var tricked = Migration(), left_alone = Migration()
   magnet = Magnet { at: stops.nesting_grounds[0].at, turn: 80 }
