@@ -123,6 +123,25 @@ test "a hazy dusk leaves both of a false sunset's corrections as they were" {
   expect first > 20.0 and (correction_on(edit migration, 1, cue) - first).abs() <= 5.0
 }
 
+test "whatever one dusk taught, each honest one leaves 30% to 55% of it, until the flock flies true" (
+  sunset: i8,
+  stars: i8,
+  magnet: i8,
+) {
+  set_time_limit(3m)
+  var migration = misled_by(Tricks { ..magnet_at_nest(magnet), sunset: Int(sunset) % 46, stars })
+  var was = [0.0, 0.0, 0.0]
+  for night in 0..5 {
+    for cue in Cue.all {
+      left = correction_on(edit migration, night, cue)
+      before = replace(edit was[Int(cue)], left)
+      if before.abs() >= 20.0 { expect 0.3 <= left / before <= 0.55 }
+    }
+  }
+
+  expect heading_on(edit migration, 4).abs() < 5.0
+}
+
 test "a magnet that's gone before dusk teaches nothing" {
   var tricked = Migration(), left_alone = Migration()
   magnet = Magnet { at: stops.nesting_grounds[0].at, turn: 80 }
