@@ -256,7 +256,7 @@ test "each kind of weather is drawn out to the edge that the birds go by, and fa
   tab.click("Weather")
   skip(tab, 0s)
 
-  middles = [vec2(300, 1250), vec2(1200, 1250), vec2(750, 900)]
+  middles = [vec2(180, 1320), vec2(1200, 1250), vec2(750, 900)]
   offsets = List.filled_by(17 * 17, k => vec2(F32(k % 17 - 8), F32(k / 17 - 8)) * 21)
   clear = middles.map(middle => offsets.map(offset => color_of(tab, middle + offset)))
   tab.set_gpu_drawing(false)

@@ -70,6 +70,8 @@ test "the tally accounts for all seven flocks" {
 
 test "the page opens on a bird that the magnet has misled" {
   tab = open_panels()
+  expect tab.has_text(css(".story"), "A false correction to the field puts its south")
+  wait(700ms)  // It's now out of the magnet's reach.
   expect tab.has_text(css(".story"), "a false correction puts its south")
   expect tab.count(css(".gauge.cue-field .large")) == 1
 }
@@ -94,7 +96,7 @@ test "the panel gives the figures of the bird that's picked" {
   ]
 }
 
-test "a correction outlasts the trick that taught it, until the next dusk" {
+test "a correction outlasts the trick that taught it, and the dusk after it" {
   tab = open_panels()
   tab.click("Weather")
   learned = tab.texts(css(".gauge.cue-field .large"))
@@ -104,6 +106,10 @@ test "a correction outlasts the trick that taught it, until the next dusk" {
   expect learned.size == 1 and tab.texts(css(".gauge.cue-field .large")) == learned
 
   wait(5s)
+  left = tab.texts(css(".gauge.cue-field .large"))
+  expect left.size == 1 and left != learned
+
+  wait(20s)
   expect tab.count(css(".gauge.cue-field .large")) == 0
 }
 
@@ -169,7 +175,7 @@ test "a lesson plays its trick, tells its story, and leaves the world as it foun
   wait(15s)
   expect tab.value("Slide the sunset") == "0" and tab.has_text(css(".story"), "false correction")
 
-  wait(40s)
+  wait(70s)
   expect not tab.is_visible("End the lesson") and tab.is_checked("Weather")
 }
 
@@ -200,9 +206,9 @@ test "moving a lesson's magnet doesn't turn it" {
   tab = open_panels()
   tab.click("A magnet at dusk")
   wait(2s)
-  expect tab.value("Turn the magnet") == "-100"
+  expect tab.value("Turn the magnet") == "-120"
   tab.press("m")
-  expect tab.value("Turn the magnet") == "-100"
+  expect tab.value("Turn the magnet") == "-120"
 }
 
 test "a trick that's set up during a lesson's last caption outlasts the lesson" {
@@ -384,7 +390,7 @@ test "every tool does by the keys just what it does by the pointer" {
   dusk = world_after(101)
   for k, tool in tools {
     // These lead from the followed bird to Tern Head and to Palm Wells.
-    (east, south) = if k % 2 == 0 { (168, -530) } else { (-152, 110) }
+    (east, south) = if k % 2 == 0 { (218, -514) } else { (-102, 126) }
     by_pointer = after_using(tool, :pointer, dusk, east, south)
     expect by_pointer != after_using(tool, :idle, dusk, east, south)
     expect after_using(tool, :keyboard, dusk, east, south) == by_pointer

@@ -22,9 +22,11 @@ pub data Showing { lesson: Lesson, morning: Int, nest: Vec2 }
 // The first stage comes once the flock is there to be seen.
 pub const first_tick = 1
 
-const next_dusk = ticks_per_day + dusk_begins
-const next_night = ticks_per_day + night_begins
-const next_dawn = ticks_per_day + dawn_begins
+const second_dusk = ticks_per_day + dusk_begins
+const second_night = ticks_per_day + night_begins
+const third_dusk = second_dusk + ticks_per_day
+const third_night = second_night + ticks_per_day
+const third_dawn = 2 * ticks_per_day + dawn_begins
 
 pub fn Showing.new(lesson: Lesson, now: Int) -> Showing {
   day = clock.day_of(now) + 1
@@ -65,8 +67,8 @@ pub fn Showing.take_back(self, edit tricks: Tricks, now: Int) {
 
 pub fn Showing.is_over(self, now: Int) -> Bool {
   length = match @lesson {
-    :magnet | :sunset => next_dawn
-    :stars => next_dawn + 20
+    :magnet | :sunset => third_dawn
+    :stars => third_dawn + 20
     :split => ticks_per_day
   }
 
@@ -76,12 +78,11 @@ pub fn Showing.is_over(self, now: Int) -> Bool {
 fn Showing.stages(self) -> List<Stage> {
   // Each trick is turned the way that sends the flock inland, and not out to sea.
   inland = if @nest.x < continent.size / 2 { -1 } else { 1 }
-  magnet = Tricks { magnet: Magnet { at: @nest, turn: -100 * inland } }
   match @lesson {
-    :magnet => magnet_at_dusk(magnet)
+    :magnet => magnet_at_dusk(Tricks { magnet: Magnet { at: @nest, turn: -120 * inland } })
     :sunset => false_sunset(Tricks { sunset: 45 * inland })
     :stars => turned_sky(Tricks { stars: 70 * inland })
-    :split => flock_divided(magnet)
+    :split => flock_divided(Tricks { magnet: Magnet { at: @nest, turn: -160 * inland } })
   }
 }
 
@@ -103,12 +104,20 @@ fn magnet_at_dusk(tricks: Tricks) -> List<Stage> {
     },
     Stage {
       tick: dawn_begins,
-      caption: "They land off course, and carry the false correction all day.",
+      caption: "Dawn finds them off course, and they carry the false correction all day.",
     },
-    Stage { tick: next_dusk, caption: "An honest dusk. They compare again, and unlearn it." },
     Stage {
-      tick: next_night,
-      caption: "The fan recovers. It's violet now, since the birds lean on the stars, which never let them down.",
+      tick: second_dusk,
+      caption: "An honest dusk. They compare again, but unlearn only part of it.",
+    },
+    Stage {
+      tick: second_night,
+      caption: "The fan is still bent, though less. This is yesterday's correction, and only another dusk can undo it.",
+    },
+    Stage { tick: third_dusk, caption: "Another honest dusk, and they unlearn more." },
+    Stage {
+      tick: third_night,
+      caption: "The fan has nearly recovered. It's violet now, since the birds lean on the stars, which never let them down.",
     },
   ]
 }
@@ -119,7 +128,7 @@ fn false_sunset(tricks: Tricks) -> List<Stage> {
     Stage {
       tick: dusk_begins,
       tricks,
-      caption: "Birds everywhere correct two good compasses to match it.",
+      caption: "Birds everywhere turn two good compasses toward it.",
     },
     Stage {
       tick: night_begins,
@@ -130,12 +139,17 @@ fn false_sunset(tricks: Tricks) -> List<Stage> {
       caption: "Nothing can warn them, since the stars and the field agree.",
     },
     Stage {
-      tick: next_dusk,
-      caption: "The true sunset is doubted, as the odd one out. It still teaches.",
+      tick: second_dusk,
+      caption: "The true sunset is the odd one out. It still teaches, but one dusk isn't enough.",
     },
     Stage {
-      tick: next_night,
-      caption: "Most of the error is unlearned, and the fans turn south again.",
+      tick: second_night,
+      caption: "The fans that were fooled are still bent, though less. This is yesterday's correction, and only another dusk can undo it.",
+    },
+    Stage { tick: third_dusk, caption: "Another honest dusk, and they unlearn more." },
+    Stage {
+      tick: third_night,
+      caption: "Most of the error is gone, and the fans have nearly recovered.",
     },
   ]
 }
@@ -152,13 +166,23 @@ fn turned_sky(tricks: Tricks) -> List<Stage> {
       caption: "The stars turn. Each bird splits the difference between them and the field, and the fans bend at once.",
     },
     Stage {
-      tick: next_dusk,
+      tick: second_dusk,
       tricks,
-      caption: "At dusk they catch the stars out, and correct them.",
+      caption: "At dusk they catch the stars out, and begin to correct them.",
     },
-    Stage { tick: next_night, tricks, caption: "Now they fly true under a false sky." },
+    Stage { tick: second_night, tricks, caption: "The fans are still bent, though less." },
     Stage {
-      tick: next_night + 35,
+      tick: third_dusk,
+      tricks,
+      caption: "Another dusk, and they correct the stars further.",
+    },
+    Stage {
+      tick: third_night,
+      tricks,
+      caption: "Birds that have had both dusks now fly nearly true under a false sky.",
+    },
+    Stage {
+      tick: third_night + 35,
       caption: "The stars are put back. The correction has become the error, and the fans bend the other way.",
     },
   ]

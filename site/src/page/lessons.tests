@@ -1,4 +1,5 @@
 // These check that what each caption says will happen does, whichever nest the lesson falls on.
+import ../rules/mind { Mind }
 
 type Run { world: Migration, showing: Showing, tricks: Tricks = Tricks {} }
 
@@ -24,27 +25,44 @@ fn Run.course_at(edit self, tick: Int) -> Int {
   headings.sum() / headings.size
 }
 
-test "the magnet bends one night's fan, and the next recovers and leans on the stars" {
-  day = each(0..4)
-  var run = start(:magnet, day)
-  expect run.course_at(150).abs() > 30 and run.tricks == Tricks {}
-  expect run.course_at(350).abs() < 8
-  minds = run.world.travelers.filter(one => one.flock == day + 1).map(one => one.bird.mind)
-  expect minds.count(mind => mind.compass(:stars).trust > mind.compass(:field).trust) > 60
+fn Run.caption(self) -> Text {
+  if @showing.is_over(@world.tick) { "" } else { @showing.stage(@world.tick)?.caption else "" }
 }
 
-test "the false sunset swings the fan, and most of that is unlearned" {
-  day = each(0..4)
-  var run = start(:sunset, day)
-  expect run.course_at(150).abs() > 35 and run.tricks == Tricks {}
-  expect run.course_at(350).abs() < 12
+fn Run.minds(self) -> List<Mind> {
+  @world.travelers
+    .filter(one => one.flock == clock.day_of(@showing.morning))
+    .map(one => one.bird.mind)
 }
 
-test "the turned sky bends the fan one way, then not at all, then the other" {
-  day = each(0..4)
-  var run = start(:stars, day)
-  (first, corrected, last) = (run.course_at(150), run.course_at(314), run.course_at(360))
-  expect first.abs() > 25 and corrected.abs() < 8 and last.abs() > 20 and first * last < 0
+test "a trick at dusk bends the fan for two nights, and the lesson lasts until it's nearly true" {
+  var run = start(each(Lesson.magnet, Lesson.sunset), each(0..4))
+  first = run.course_at(150)
+  expect first.abs() >= 25 and run.tricks == Tricks {}
+
+  second = run.course_at(350)
+  expect 8 <= second.abs() < first.abs() and first * second > 0
+  expect run.caption().contains("still bent, though less. This is yesterday's correction")
+
+  expect run.course_at(550).abs() <= 5 and run.caption().contains("nearly recovered")
+}
+
+test "the magnet's flock ends up leaning on the stars" {
+  var run = start(:magnet, each(0..4))
+  _ = run.headings_at(third_night)
+  expect run.caption().contains("It's violet now")
+  expect run.minds().all(mind => mind.compass(:stars).trust > mind.compass(:field).trust)
+}
+
+test "the turned sky bends the fan one way, then less, then hardly at all, then the other" {
+  var run = start(:stars, each(0..4))
+  (first, second) = (run.course_at(150), run.course_at(350))
+  expect first.abs() > 25 and 8 <= second.abs() < first.abs() and first * second > 0
+  expect run.caption().contains("still bent, though less")
+
+  expect run.course_at(514).abs() < 8 and run.caption().contains("nearly true")
+  last = run.course_at(560)
+  expect last.abs() > 20 and first * last < 0 and run.caption().contains("the other way")
 }
 
 test "the flock that's divided goes both ways" {
@@ -53,4 +71,5 @@ test "the flock that's divided goes both ways" {
   headings = run.headings_at(160)
   expect headings.count(heading => heading > 20) > 15
     and headings.count(heading => heading < -20) > 15
+  expect headings.count(heading => heading.abs() <= 10) < 8
 }

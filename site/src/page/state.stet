@@ -40,7 +40,7 @@ pub fn opening_world() -> Migration {
   fresh
 }
 
-// An earlier flock was tricked too, so that there's a fan on the map that has since recovered.
+// An earlier flock was tricked too, so that there's a fan on the map that's recovering.
 table tricks_before_opening(day: Int) -> Tricks {
   5    => Tricks { magnet: Magnet { at: vec2(1130, 180), turn: -120 } }
   6    => opening_tricks
@@ -49,7 +49,7 @@ table tricks_before_opening(day: Int) -> Tricks {
 
 // ## The bird that's followed
 
-var followed_id = nearest_id(vec2(740, 680))
+var followed_id = nearest_id(vec2(665, 670))
 
 pub live report: Report? = @world.travelers
   .first_where(one => one.id == @followed_id)

@@ -26,16 +26,16 @@ test "an untroubled day" {
   expect tell(at(edit world, 171)) == "Looking for somewhere to land."
 }
 
-test "a false sunset is learned, flown by, and unlearned" {
+test "a false sunset is learned over three dusks, and flown by" {
   var world = Migration()
   slid = Tricks { sunset: 60 }
   expect tell(at(edit world, 42, tricks: slid))
     == "Correcting the stars and the field against the sunset."
-  dusk = at(edit world, 79, tricks: slid)
+  dusk = at(edit world, 479, tricks: slid)
   expect tell(dusk) == "Its compasses agree, but on a south {error_near(dusk, 60)}° too far west."
 
   // By night the misreadings of the sunset, and of the pupil both then and now, can all add up.
-  night = at(edit world, 120)
+  night = at(edit world, 520)
   error = error_near(night, 60, slack: 21)
   expect tell(night)
     == "The cues are true, but a false correction puts its south {error}° too far west."
@@ -67,11 +67,12 @@ test "weather takes the cues away" {
 test "a trick that the bird has already corrected for isn't blamed" {
   var world = Migration()
   turned = Tricks { stars: 70 }
-  _ = at(edit world, 80, tricks: Tricks { ..turned, magnet: Magnet { at: nest, turn: 100 } })
-  night = at(edit world, 140, tricks: turned)
+  roost = at(edit world, 240, tricks: turned).traveler.at()
+  _ = at(edit world, 280, tricks: Tricks { ..turned, magnet: Magnet { at: roost, turn: 120 } })
+  night = at(edit world, 340, tricks: turned)
   expect angle.gap(0, night.needle(:stars) else panic("the night is clear")) < noticeable
   expect tell(night)
-    == "A false correction to the field puts its south {-error_near(night, -60)}° too far east."
+    == "A false correction to the field puts its south {-error_near(night, -40)}° too far east."
 }
 
 test "the cues aren't called true while one is turned a little" {

@@ -53,6 +53,15 @@ fn share(whole: Angle, weight: Weight, other: Weight) -> Int {
   whole * weight / (weight + other)
 }
 
+// Goes one part in so many of the shorter way to a goal. That's rounded up, so it does get there.
+pub fn approach(from: Angle, goal: Angle, parts: Weight) -> Angle {
+  claim is_between(from, result, goal)
+  claim gap(from, result) == gap(from, goal).ceil_div(parts)
+
+  step = gap(from, goal).ceil_div(parts)
+  wrap(if turn(from, goal) < 0 { from - step } else { from + step })
+}
+
 pub fn to_radians(angle: Angle) -> F32 { (F32(angle) / F32(degree)).to_radians() }
 
 pub fn from_radians(radians: F32) -> Angle {

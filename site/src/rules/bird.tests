@@ -51,7 +51,7 @@ test "last evening's false correction steers tonight's flight, with the trick go
   live_through(edit bird, 40, dusk)
   cloudy = Conditions { phase: :night, has_cloud: true }
   live_through(edit bird, 60, Surroundings { conditions: cloudy, is_time_to_leave: true })
-  expect -60 <= to_degrees(bird.heading) <= -58
+  expect -36 <= to_degrees(bird.heading) <= -34
 }
 
 test "at dawn a bird makes for its landfall, and lands when it's there" {

@@ -8,9 +8,10 @@ pub const full_trust = 1000
 // Two compasses agree if they're no farther apart than this.
 pub const tolerance = 12 * angle.degree
 
-// A pupil holds to its own reading this many times as firmly as its trust alone would have it, so
-// that a correction takes most of a dusk to learn.
-const stubbornness = 6
+// Each comparison takes a pupil one part in this many of the way to its teacher, so a dusk leaves
+// about two fifths of the way still to go. Trust has no say, or a doubted compass would lose its
+// false correction in one dusk, and a doubted sunset would hardly teach.
+pub const stubbornness = 48
 
 // No compass is ever written off, so one that was tricked can win its place back.
 pub type Trust = Int where least_trust <= it <= full_trust
@@ -132,19 +133,17 @@ fn Mind.revised(self, cue: Cue, senses: Senses) -> Compass {
 }
 
 fn Mind.next_correction(self, cue: Cue, senses: Senses) -> Angle {
-  pupil = @compass(cue)
-  teacher = @teacher_of(cue, senses) else return pupil.correction
+  teacher = @teacher_of(cue, senses) else return @compass(cue).correction
   (some(reading), some(needle), some(goal)) = (
     senses.reading(cue),
     @needle(cue, senses),
     @needle(teacher, senses),
   ) else panic("a teacher and its pupil can both be sensed")
-  moved = angle.blend(needle, pupil.trust * stubbornness, goal, @compass(teacher).trust)
-  angle.turn(reading, moved)
+  angle.turn(reading, angle.approach(needle, goal, stubbornness))
 }
 
-// Trust is won by agreeing with another compass, and lost by agreeing with none. It's won slowly,
-// or a false cue would earn it all back in the same dusk, from the compasses that it had misled.
+// Trust is won by agreeing with another compass, and lost by agreeing with none. It's lost slowly,
+// or a compass would have no say left by the second night, and its false correction wouldn't show.
 fn Mind.next_trust(self, cue: Cue, senses: Senses) -> Trust {
   trust = @compass(cue).trust
   (a, b) = others(cue)
@@ -153,7 +152,7 @@ fn Mind.next_trust(self, cue: Cue, senses: Senses) -> Trust {
   if @agree(cue, a, senses) or @agree(cue, b, senses) {
     trust + (full_trust - trust).ceil_div(200)
   } else {
-    trust - (trust - least_trust).ceil_div(40)
+    trust - (trust - least_trust).ceil_div(600)
   }
 }
 

@@ -1,6 +1,6 @@
 // The rules of a Mind that compare two minds, or one mind before and after it learns.
 import ./angle { Angle, degree, gap }
-import ./mind { Mind, after_comparing, full_trust, least_trust, tolerance }
+import ./mind { Mind, after_comparing, full_trust, least_trust }
 import ./senses { Cue, Senses }
 
 // Two birds that differ only in compasses that they can't read steer alike, and learn alike.
@@ -90,14 +90,14 @@ pub proof fn trust_follows_agreement(before: Mind, senses: Senses, cue: Cue) {
   claim if is_checked and not is_backed { now < was or now == least_trust }
 }
 
-// A lesson never turns a needle away from its teacher or past it, and always turns one that
-// disagrees toward it.
+// A lesson never turns a needle away from its teacher or past it, and always turns it closer
+// unless they already match.
 pub proof fn lessons_close_the_gap(before: Mind, senses: Senses, pupil: Cue) {
   claim if before.teacher_of(pupil, senses) is some(teacher)
       and before.needle(teacher, senses) is some(goal)
       and before.needle(pupil, senses) is some(was)
       and after_comparing(before, senses).needle(pupil, senses) is some(now) {
     gap(was, now) + gap(now, goal) == gap(was, goal)
-      and (if gap(was, goal) > tolerance { gap(now, goal) < gap(was, goal) })
+      and (if was != goal { gap(now, goal) < gap(was, goal) })
   }
 }

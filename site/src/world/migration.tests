@@ -48,12 +48,12 @@ fn course_on(edit migration: Migration, night: Int, tricks: Tricks = Tricks {}) 
   flying.sum(one => Int(one.bird.heading)) / flying.size / 10
 }
 
-test "a magnet at dusk bends that night's flight after it's gone, and the next night recovers" {
+test "a magnet at dusk bends that night's flight after it's gone, and the third night recovers" {
   var migration = Migration()
   magnet = Magnet { at: stops.nesting_grounds[0].at, turn: 80 }
   run_until(edit migration, 0, clock.night_begins, tricks: Tricks { magnet })
-  expect -38 < course_on(edit migration, 0) < -22
-  expect course_on(edit migration, 1).abs() < 5
+  expect -25 < course_on(edit migration, 0) < -15
+  expect course_on(edit migration, 2).abs() < 5
 }
 
 const midnight = (clock.night_begins + clock.dawn_begins) / 2
@@ -154,20 +154,21 @@ test "a magnet that's gone before dusk teaches nothing" {
 test "a slid sunset bends the flight of a night in which it can't be seen" {
   var migration = Migration()
   run_until(edit migration, 0, clock.night_begins, tricks: Tricks { sunset: 50 })
-  expect 42 < course_on(edit migration, 0) < 52
+  expect 25 < course_on(edit migration, 0) < 35
 }
 
-test "a false sunset's lesson outlasts a hazy dusk, and is only undone by a clear one" {
+test "a false sunset's lesson outlasts a hazy dusk, and is only undone by clear ones" {
   var migration = Migration()
   run_until(edit migration, 0, clock.night_begins, tricks: Tricks { sunset: 50 })
   misled = course_on(edit migration, 0)
 
   run_until(edit migration, 1, 30)
   for at in migration.travelers.map(one => one.at()) { migration.weather.paint(:haze, at) }
-  expect misled > 42 and (course_on(edit migration, 1) - misled).abs() <= 2
+  expect misled > 25 and (course_on(edit migration, 1) - misled).abs() <= 2
 
   migration.weather.set_changeable(false)
-  expect course_on(edit migration, 2).abs() < 5
+  expect 8 < course_on(edit migration, 2) < 16
+  expect course_on(edit migration, 4).abs() < 5
 }
 
 test "turned stars bend a flight at once, are corrected at dusk, and are missed when put back" {
@@ -176,9 +177,10 @@ test "turned stars bend a flight at once, are corrected at dusk, and are missed 
   run_until(edit migration, 0, 110)
   expect -35 < course_on(edit migration, 0, tricks: turned) < -25
 
-  run_until(edit migration, 1, 110, tricks: turned)
-  expect migration.travelers.all(one => one.bird.mind.compass(:stars).correction > 450)
-  expect 18 < course_on(edit migration, 1) < 32
+  run_until(edit migration, 3, 110, tricks: turned)
+  flock = migration.travelers.filter(one => one.flock == 0)
+  expect flock.all(one => one.bird.mind.compass(:stars).correction > 450)
+  expect 18 < course_on(edit migration, 3) < 32
 }
 
 test "listening to one another keeps a flock closer than its leanings would" {
@@ -298,11 +300,13 @@ test "a magnet under haze splits a flock, by which compass each bird trusts more
   expect migration.travelers.count(one => one.bird.heading < -150) > 20
 }
 
-test "in ordinary weather, most birds still arrive" {
+test "in 40 days of ordinary weather, at least 98 in 100 journeys end in arrival" {
+  set_time_limit(2m)
   var migration = Migration(has_weather: true)
-  run_until(edit migration, 30, 0)
+  run_until(edit migration, 40, 0)
   tally = migration.tally
-  expect tally.arrived > 1700 and (tally.drowned + tally.stayed) * 20 < tally.arrived
+  expect tally.arrived > 2500
+  expect tally.arrived * 100 >= (tally.arrived + tally.drowned + tally.stayed) * 98
 }
 
 test "whatever the tricks, the birds don't pile up, none rests on water and all are counted" {
@@ -318,14 +322,14 @@ test "whatever the tricks, the birds don't pile up, none rests on water and all 
 
 test "a sunset that's kept a quarter turn wrong drives birds out to sea, where they're lost" {
   var migration = Migration()
-  run_until(edit migration, 16, 20, tricks: Tricks { sunset: 90 })
+  run_until(edit migration, 17, 20, tricks: Tricks { sunset: 90 })
   expect migration.tally.drowned > 100
   expect migration.endings.all(ending => (ending.fate == :drowned) != continent.is_land(ending.at))
 }
 
 test "birds that lose sight of land turn back by the field, and most of them reach it" {
   var migration = Migration(), lost_sight = Set<Int>()
-  while migration.tick < 5 * clock.ticks_per_day + clock.night_begins {
+  while migration.tick < 6 * clock.ticks_per_day + clock.night_begins {
     migration.step(Tricks { sunset: 45 })
     for one in migration.travelers.filter(one => one.bird.landfall == :out_of_sight) {
       lost_sight.add(one.id)
