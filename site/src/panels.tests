@@ -179,6 +179,20 @@ test "a lesson plays its trick, tells its story, and leaves the world as it foun
   expect not tab.is_visible("End the lesson") and tab.is_checked("Weather")
 }
 
+test "on a lesson's second night, the caption and the panel both blame yesterday's correction" {
+  set_time_limit(3m)
+  tab = open_panels()
+  tab.set_frame_rate(4)
+  tab.click(each("A magnet at dusk", "A false sunset"))
+  wait(48s)
+  expect tab.texts(css(".clock h2")) == ["Day 9, night"]
+  expect tab.has_text(role(:status), "This is yesterday's correction")
+  expect tab.has_text(css(".story"), "The cues are true, but a false correction")
+
+  wait(29s)
+  expect tab.has_text(role(:status), "nearly recovered")
+}
+
 test "a lesson can be swapped for another, or ended early" {
   tab = open_panels()
   tab.click("A magnet at dusk")

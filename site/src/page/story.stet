@@ -8,6 +8,9 @@ import ../world/stops
 // Any bird misreads a cue by a few degrees, and that isn't worth a mention.
 const noticeable = 15 * degree
 
+// Honest dusks leave a few degrees of correction too. Any more bends a fan, if only a little.
+const noticeable_bias = 10 * degree
+
 pub table name_of(cue: Cue) -> Str {
   :sunset => "the sunset"
   :stars  => "the stars"
@@ -44,21 +47,49 @@ pub fn tell(report: Report) -> Text {
 fn in_flight(report: Report) -> Text {
   south = report.south() else return "With no cue to go by, it follows calls or holds its course."
   sensed = Cue.all.filter(cue => report.senses.has(cue))
-  if not is_noticeable(south) {
-    return "Flying south by {sensed.map(name_of).join(" and ")}."
-  }
+  if not is_noticeable(south) { return nearly_south(report, sensed) }
 
-  // The needle that's most wrong is to blame, for its trick or its correction, whichever is larger.
+  // The needle that's most wrong is to blame.
   worst = sensed.max_by(cue => size_of(report.needle(cue) else panic("it's sensed")))
     else panic("a bird with a south senses some cue")
-  correction = report.traveler.bird.mind.compass(worst).correction
-  if size_of(report.turned.reading(worst)) > size_of(correction) {
+  if is_tricked(report, worst) {
     "Misled by a trick on {name_of(worst)}, it puts south {off_south(south)}."
-  } else if sensed.all(cue => report.turned.reading(cue) == 0) {
+  } else if are_true(report, sensed) {
     "The cues are true, but a false correction puts its south {off_south(south)}."
   } else {
     "A false correction to {name_of(worst)} puts its south {off_south(south)}."
   }
+}
+
+// On a second night, a misreading can hide what's left of a bend. So this goes by the needles'
+// biases, and gives no figure.
+fn nearly_south(report: Report, sensed: [Cue]) -> Text {
+  worst = sensed.max_by(cue => size_of(bias(report, cue)))
+    else panic("a bird with a south senses some cue")
+  pull = bias(report, worst)
+  if size_of(pull) < noticeable_bias {
+    "Flying south by {sensed.map(name_of).join(" and ")}."
+  } else if is_tricked(report, worst) {
+    "A trick on {name_of(worst)} pulls it {side_of(pull)}."
+  } else if are_true(report, sensed) {
+    "The cues are true, but a false correction to {name_of(worst)} pulls it {side_of(pull)}."
+  } else {
+    "A false correction to {name_of(worst)} pulls it {side_of(pull)}."
+  }
+}
+
+// How wrong a needle would be if the bird read its cue perfectly.
+fn bias(report: Report, cue: Cue) -> Angle {
+  angle.wrap(report.turned.reading(cue) + report.traveler.bird.mind.compass(cue).correction)
+}
+
+// A needle's error is put down to its trick or its correction, whichever is larger.
+fn is_tricked(report: Report, cue: Cue) -> Bool {
+  size_of(report.turned.reading(cue)) > size_of(report.traveler.bird.mind.compass(cue).correction)
+}
+
+fn are_true(report: Report, cues: [Cue]) -> Bool {
+  cues.all(cue => report.turned.reading(cue) == 0)
 }
 
 fn at_dusk(report: Report) -> Text {
@@ -88,6 +119,8 @@ fn size_of(error: Angle) -> Int { angle.gap(0, error) }
 
 fn is_noticeable(error: Angle) -> Bool { size_of(error) >= noticeable }
 
-fn off_south(error: Angle) -> Text {
-  "{angle.to_degrees(error).abs()}° too far {if error > 0 { "west" } else { "east" }}"
+fn side_of(error: Angle) -> Str {
+  if error > 0 { "west" } else { "east" }
 }
+
+fn off_south(error: Angle) -> Text { "{angle.to_degrees(error).abs()}° too far {side_of(error)}" }

@@ -81,12 +81,69 @@ test "the cues aren't called true while one is turned a little" {
   expect not tell(at(edit world, 120, tricks: Tricks { stars: 8 })).contains("The cues are true")
 }
 
+// Reports on those of the first flock that are flying in the middle of their second night.
+fn second_night(first_dusk: Tricks, since: Tricks = Tricks {}) -> List<Report> {
+  var world = Migration()
+  _ = at(edit world, 80, tricks: first_dusk)
+  _ = at(edit world, 325, tricks: since)
+  world.travelers
+    .filter(one => one.flock == 0 and one.is_flying())
+    .map(one => Report.on(one, world, since))
+}
+
+test "on the second night, what's left of a magnet's correction is blamed" {
+  (turn, side) = each((120, "east."), (-120, "west."))
+  misled = second_night(Tricks { magnet: Magnet { at: nest, turn } })
+    .filter(report => angle.gap(0, report.traveler.bird.mind.compass(:field).correction) > 200)
+  expect misled.size > 40
+  for story in misled.map(tell) {
+    expect story.starts_with("The cues are true, but a false correction") and story.ends_with(side)
+    expect not story.contains("the stars")
+  }
+}
+
+test "so is what's left of a false sunset's, in most birds" {
+  stories = second_night(Tricks { sunset: 45 }).map(tell)
+  blamed = stories.filter(story => not story.starts_with("Flying south"))
+  expect blamed.size * 3 > stories.size * 2
+  for story in blamed {
+    expect story.starts_with("The cues are true, but a false correction")
+      and story.ends_with("west.")
+  }
+}
+
+test "and so is a trick that's only partly corrected for" {
+  stories = second_night(Tricks {}, since: Tricks { stars: 70 }).map(tell)
+  expect stories.size > 40
+  for story in stories {
+    expect story.contains("trick on the stars") and story.ends_with("west.")
+  }
+}
+
+test "hardly any bird that was never tricked is said to be misled" {
+  var world = Migration(), stories = List<Text>()
+  for night in 0..8 {
+    _ = at(edit world, night * 200 + 125)
+    for one in world.travelers.filter(one => one.is_flying()) {
+      stories.push(tell(Report.on(one, world, Tricks {})))
+    }
+  }
+
+  expect stories.count(story => not story.starts_with("Flying south")) * 200 < stories.size
+}
+
 fn tricks_at(at: Vec2, turns: (i8?, i8?)) -> Tricks {
   Tricks { stars: turns.0 else 0, magnet: turns.1.map(turn => Magnet { at, turn }) }
 }
 
 // How far wrong a needle is, which is not at all if it can't be read.
 fn error_of(report: Report, cue: Cue) -> Int { angle.gap(0, report.needle(cue) else 0) }
+
+// How far wrong a needle would be, if the bird didn't misread its cue.
+fn bias_of(report: Report, cue: Cue) -> Int {
+  misreading = report.traveler.sky(95, Tricks {}).reading(cue)
+  angle.turn(misreading, report.needle(cue) else misreading)
+}
 
 // The story is held up against what the same bird would sense with no tricks.
 test "whatever was played at dusk and is played now, a story blames just what misleads the bird" (
@@ -102,16 +159,23 @@ test "whatever was played at dusk and is played now, a story blames just what mi
     tricks = tricks_at(one.at(), (if keeps_stars { at_dusk.0 } else { by_night.0 }, by_night.1))
     (report, untricked) = (Report.on(one, world, tricks), Report.on(one, world, Tricks {}))
     story = tell(report)
-    expect story.starts_with("Flying south") == (angle.gap(0, report.south() else 0) < 150)
+    is_far_off = angle.gap(0, report.south() else 0) >= 150
+    is_pulled = Cue.all.any(cue => bias_of(report, cue).abs() >= 100)
+    expect story.contains("too far") == is_far_off
+    expect story.starts_with("Flying south") == not (is_far_off or is_pulled)
     if story.contains("The cues are true") { expect report.senses == untricked.senses }
 
     for cue in Cue.all {
-      if story.contains("a trick on {name_of(cue)}") {
+      if story.contains("trick on {name_of(cue)}") {
         expect report.senses.reading(cue) != untricked.senses.reading(cue)
-        expect error_of(report, cue) >= 150
       } else if story.contains("correction to {name_of(cue)}") {
-        expect error_of(report, cue) >= 150 and one.bird.mind.compass(cue).correction != 0
+        expect one.bird.mind.compass(cue).correction != 0
+      } else {
+        continue
       }
+
+      pull = bias_of(report, cue) * (if story.ends_with("west.") { 1 } else { -1 })
+      expect if is_far_off { error_of(report, cue) >= 150 } else { pull >= 100 }
     }
   }
 }
