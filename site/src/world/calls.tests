@@ -22,7 +22,7 @@ test "a crowd counts for no more than eight calls" {
   expect chorus.heard_by(0, vec2(0, 0))?.weight == 560
 }
 
-test "calls that cancel out count for next to nothing" {
+test "calls that cancel out tell a bird nothing" {
   chorus = Chorus([caller(1, 0, 0, 90), caller(2, 0, 0, -90)])
-  expect chorus.heard_by(0, vec2(0, 0))?.weight == 1
+  expect chorus.heard_by(0, vec2(0, 0)) is none
 }

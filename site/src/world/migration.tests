@@ -1,6 +1,7 @@
 import shading { vec2 }
+import ../rules/angle
 import ../rules/body
-import ../rules/senses { Cue }
+import ../rules/senses { Cue, Senses }
 import ./continent
 import ./report { Report }
 import ./trails { Steering }
@@ -220,6 +221,27 @@ fn overcast(kind: Kind) -> Migration {
   }
 
   migration
+}
+
+test "a flock that has sensed nothing by nightfall faces every way, just as it hatched" {
+  var migration = Migration()
+  for kind in Kind.all { migration.weather.paint(kind, nest_on(0)) }
+  hatched = List.filled_by(flock_size, id => Traveler(id, 0, nest_on(0)).bird.heading)
+  while migration.tick < clock.night_begins {
+    migration.step(Tricks {})
+    expect migration.travelers.all(one => one.bird.senses == Senses {})
+    expect migration.travelers.map(one => one.bird.heading) == hatched
+  }
+
+  for quarter in [0, 90, 180, 270].map(angle.degrees) {
+    expect hatched.count(heading => angle.gap(heading, quarter) < angle.degrees(45)) >= 8
+  }
+}
+
+test "under a clear sky, a flock leaves as one fan that points south" {
+  var migration = Migration()
+  expect heading_on(edit migration, 0).abs() <= 5.0
+  expect migration.travelers.all(one => one.is_flying() and Int(one.bird.heading).abs() < 300)
 }
 
 table trick_on(cue: Cue) -> Tricks {
