@@ -26,3 +26,23 @@ test "calls that cancel out tell a bird nothing" {
   chorus = Chorus([caller(1, 0, 0, 90), caller(2, 0, 0, -90)])
   expect chorus.heard_by(0, vec2(0, 0)) is none
 }
+
+// Each pair flies in opposite ways, so that there are calls that cancel out.
+test "whatever the calls, turning them all turns what's heard by as much" (
+  singles: List<Angle>,
+  pairs: List<Angle>,
+  by: Angle,
+) {
+  headings = singles + pairs + pairs.map(heading => angle.wrap(heading + angle.half_turn))
+  [plain, turned] = [0, by].map(turn => {
+    callers =
+      headings.map(heading => Caller { id: 1, at: vec2(0, 0), heading: angle.wrap(heading + turn) })
+    Chorus(callers).heard_by(0, vec2(0, 0))
+  }) else panic("there are two")
+
+  if plain is some(one) and turned is some(other) {
+    expect angle.gap(angle.wrap(one.south + by), other.south) <= 2
+  } else {
+    expect (plain?.weight else 1) == 1 and (turned?.weight else 1) == 1
+  }
+}

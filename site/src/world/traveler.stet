@@ -5,7 +5,7 @@ import ../rules/angle { Angle }
 import ../rules/bird { Bird, Landfall, Surroundings }
 import ../rules/body { Place, mile }
 import ../rules/mind { Mind, Trust, after_comparing }
-import ../rules/senses { Cue, Sky }
+import ../rules/senses { Cue, Senses, Sky }
 import ./calls { Chorus }
 import ./clock
 import ./continent
@@ -86,7 +86,7 @@ pub spec fn Traveler.sensed_fairly(self, weather: Weather, tick: Int) -> Bool {
 
 // This is the same bird a tick later. It has kept all that it had learned, unless it was on the
 // ground at dusk, when it compared what it sensed just once. It has gone no farther than it paid
-// for, and has fed only on the ground by day.
+// for, and has fed only on the ground by day. If it rested and sensed nothing, it hasn't turned.
 pub spec fn Traveler.follows_from(self, before: Traveler, tick: Int) -> Bool {
   (was, now) = (before.bird.body, @bird.body)
   (east, south) = (now.at.east - was.at.east, now.at.south - was.at.south)
@@ -100,6 +100,7 @@ pub spec fn Traveler.follows_from(self, before: Traveler, tick: Int) -> Bool {
       } else {
         before.bird.mind
       })
+    and (was.is_flying or @bird.senses != Senses {} or @bird.heading == before.bird.heading)
     and east * east + south * south <= paid_for * paid_for
     and (now.fat <= was.fat or not was.is_flying)
     and (if could_feed {

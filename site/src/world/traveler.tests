@@ -7,6 +7,20 @@ fn night_with(chorus: Chorus, tricks: Tricks = Tricks {}) -> Scene {
   Scene { tick: 100, tricks, weather: clear, chorus }
 }
 
+test "the birds of any twenty flocks hatch facing all ways alike, and the same ways each time" (
+  first: u16,
+) {
+  var facing = [0; 8]
+  for id in Int(first) * 80..(Int(first) + 20) * 80 {
+    (flock, nest) = (id / 80, stops.nesting_grounds[id / 80 % 4].at)
+    heading = Traveler(id, flock, nest).bird.heading
+    expect Traveler(id, flock, nest).bird.heading == heading
+    facing[(heading + angle.half_turn) * 8 / angle.full_turn] += 1
+  }
+
+  expect facing.all(count => 130 < count < 270)
+}
+
 test "a bird is offered the calls of others within 24 miles of it, on any side" {
   side = each(vec2(1, 0), vec2(-1, 0), vec2(0, 1), vec2(0, -1))
   one = Traveler(7, 0, vec2(600, 170))
