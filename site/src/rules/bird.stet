@@ -31,13 +31,13 @@ pub type Bird {
   pub readonly body: Body,
   pub readonly mind: Mind,
   pub readonly leaning: Angle,
-  pub readonly heading: Angle = 0,
+  pub readonly heading: Angle,
   pub readonly senses: Senses = Senses {},
   pub readonly landfall: Landfall = :here,
 }
 
-pub fn Bird.new(at: Place, mind: Mind, leaning: Angle) -> Bird {
-  Bird { body: Body(at), mind, leaning }
+pub fn Bird.new(at: Place, mind: Mind, leaning: Angle, heading: Angle) -> Bird {
+  Bird { body: Body(at), mind, leaning, heading }
 }
 
 pub fn Bird.step(edit self, around: Surroundings) {

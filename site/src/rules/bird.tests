@@ -8,7 +8,7 @@ fn live_through(edit bird: Bird, steps: Int, around: Surroundings) {
 }
 
 fn fed_bird(fat: Int, trust: mind.Trust = 800) -> Bird {
-  var bird = Bird(Place { east: 0, south: 0 }, Mind(trust, trust, trust), 0)
+  var bird = Bird(Place { east: 0, south: 0 }, Mind(trust, trust, trust), 0, 0)
   live_through(edit bird, fat, Surroundings { conditions: Conditions { phase: :day }, food: 1 })
   bird
 }

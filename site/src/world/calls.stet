@@ -33,7 +33,8 @@ pub spec fn Chorus.has_neighbor(self, id: Int, at: Vec2) -> Bool {
   }
 }
 
-// The way that the birds around this one are flying. They count for less the more they disagree.
+// The way that the birds around this one are flying. They count for less the more they disagree,
+// and for nothing if they cancel out, since only rounding would then give them a direction.
 pub fn Chorus.heard_by(self, id: Int, at: Vec2) -> Opinion? {
   claim if result is not none { @has_neighbor(id, at) }
 
@@ -47,6 +48,7 @@ pub fn Chorus.heard_by(self, id: Int, at: Vec2) -> Opinion? {
 
   if count == 0 { return none }
   weight = sum.length() / count * min(count, most_calls) * weight_of_a_call
+  if weight < 0.5 { return none }
   Opinion {
     south: angle.from_radians(sum.y.atan2(sum.x)),
     weight: weight.round().to_int_clamped(1, angle.heaviest),

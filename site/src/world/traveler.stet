@@ -55,10 +55,11 @@ pub fn Traveler.new(id: Int, flock: Int, nest: Vec2) -> Traveler {
   at = in_miles(place)
   mind = Mind(inborn_trust(id, 2), inborn_trust(id, 3), inborn_trust(id, 4))
   leaning = tenths((quirk(id, 5) - 0.5) * 44)
+  heading = tenths(quirk(id, 7) * 360)
   Traveler {
     id,
     flock,
-    bird: Bird(place, mind, leaning),
+    bird: Bird(place, mind, leaning, heading),
     was_at: at,
     trail_end: at,
     food: stops.food_at(at),
