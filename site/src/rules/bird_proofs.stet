@@ -47,7 +47,6 @@ pub proof fn no_direction_is_favored(a: Bird, b: Bird, around: Surroundings, by:
   }
 
   spec sensed = senses.sense(around.sky, around.conditions)
-  prove senses.sense(turned_around(around, by).sky, around.conditions) == turned_senses(sensed, by)
   learning_is_unmoved(a.mind, sensed, by)
   if after_step(a, around) is some(one)
       and after_step(b, turned_around(around, by)) is some(other) {
@@ -59,11 +58,11 @@ pub proof fn no_direction_is_favored(a: Bird, b: Bird, around: Surroundings, by:
       turned(turned(way, by), -angle.half_turn) == turned(turned(way, -angle.half_turn), by)
     }
 
-    prove aim(b, other, turned_around(around, by))
-      == aim(a, one, around).map(way => turned(way, by))
     if aim(a, one, around) is some(way) { blends_turn(a.heading, 5, way, 1, by) }
   }
 }
+
+// ## The steps of that proof, from a heading down to a needle
 
 // The way that a bird turns toward in one step, if it turns at all.
 spec fn aim(before: Bird, after: Bird, around: Surroundings) -> Angle? {
@@ -100,7 +99,6 @@ proof fn wishes_turn(a: Bird, b: Bird, calls: Opinion?, by: Angle) {
   opinions_turn(a.mind, a.senses, by)
   if a.mind.opinion(a.senses) is some(own) {
     spec way = turned(own.south, a.leaning)
-    prove turned(turned(own.south, by), a.leaning) == turned(way, by)
     merges_turn(Opinion { ..own, south: way }, calls, by)
   }
 }
@@ -154,9 +152,9 @@ proof fn opinions_turn(mind: Mind, senses: Senses, by: Angle) {
 proof fn learning_is_unmoved(mind: Mind, senses: Senses, by: Angle) {
   claim after_comparing(mind, turned_senses(senses, by)) == after_comparing(mind, senses)
 
-  for_one_compass(mind, senses, :sunset, by)
-  for_one_compass(mind, senses, :stars, by)
-  for_one_compass(mind, senses, :field, by)
+  compasses_are_unmoved(mind, senses, :sunset, by)
+  compasses_are_unmoved(mind, senses, :stars, by)
+  compasses_are_unmoved(mind, senses, :field, by)
 }
 
 proof fn agreement_is_unmoved(mind: Mind, senses: Senses, a: Cue, b: Cue, by: Angle) {
@@ -175,7 +173,7 @@ proof fn approaches_turn(from: Angle, goal: Angle, by: Angle) {
   turns_are_kept(from, goal, by)
 }
 
-proof fn for_one_compass(mind: Mind, senses: Senses, cue: Cue, by: Angle) {
+proof fn compasses_are_unmoved(mind: Mind, senses: Senses, cue: Cue, by: Angle) {
   spec moved = turned_senses(senses, by)
   claim after_comparing(mind, moved).compass(cue).trust
     == after_comparing(mind, senses).compass(cue).trust
