@@ -62,7 +62,7 @@ view Explanation() {
     "."
   </p>
   <p>
-    "At dusk it checks those that it can sense against one another. It turns the stars and the field a little over half of the way to the sunset, and trusts a compass less for being the odd one out. "
+    "At dusk it checks those that it can sense against one another. It corrects the stars and the field against the sunset, by a little over half of the difference, and trusts a compass less for being the odd one out. "
     "By night it blends its compasses by their trust, and listens to the calls of birds nearby. A correction changes only at dusk, so a false one bends several nights' flights, and less after each honest dusk."
   </p>
   <p>

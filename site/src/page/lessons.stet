@@ -112,7 +112,7 @@ fn magnet_at_dusk(tricks: Tricks) -> List<Stage> {
     },
     Stage {
       tick: second_night,
-      caption: "The fan is still bent, though less. This is yesterday's correction, and only another dusk can undo it.",
+      caption: "The fan is still bent, though less. This is yesterday's correction, and only more dusks can undo it.",
     },
     Stage { tick: third_dusk, caption: "Another honest dusk, and they unlearn more." },
     Stage {
@@ -144,7 +144,7 @@ fn false_sunset(tricks: Tricks) -> List<Stage> {
     },
     Stage {
       tick: second_night,
-      caption: "The fans that were fooled are still bent, though less. This is yesterday's correction, and only another dusk can undo it.",
+      caption: "The fans that were fooled are still bent, though less. This is yesterday's correction, and only more dusks can undo it.",
     },
     Stage { tick: third_dusk, caption: "Another honest dusk, and they unlearn more." },
     Stage {
