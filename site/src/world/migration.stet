@@ -82,6 +82,11 @@ fn Migration.extend_trails(edit self) {
   @trails.add(@tick, strokes)
 }
 
+// The birds of one flock that are still on their way.
+pub fn Migration.members_of(self, flock: Int) -> List<Traveler> {
+  @travelers.filter(one => one.flock == flock)
+}
+
 pub fn nest_on(day: Int) -> Vec2 { stops.nesting_grounds[day % stops.nesting_grounds.size].at }
 
 fn Migration.begin_day(edit self) {

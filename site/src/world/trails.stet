@@ -44,3 +44,9 @@ pub fn Trails.add(edit self, tick: Int, strokes: [Stroke]) {
 
   @sheets[@sheets.size - 1].strokes.extend(strokes)
 }
+
+// The strokes that were added at this tick, which has to be the latest.
+pub fn Trails.made_at(self, tick: Int) -> [Stroke] {
+  sheet = @sheets.last() else return []
+  sheet.strokes[sheet.strokes.partition_point(stroke => stroke.time < F32(tick))..]
+}
