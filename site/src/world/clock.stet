@@ -6,6 +6,7 @@ pub const dusk_begins = 40
 pub const night_begins = 80
 pub const dawn_begins = 170
 pub const ticks_per_day = 200
+pub const midnight = (night_begins + dawn_begins) / 2
 
 pub fn time_of_day(tick: Int) -> Int { tick.floor_mod(ticks_per_day) }
 

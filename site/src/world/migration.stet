@@ -10,8 +10,8 @@ import ./weather { Weather }
 
 pub const flock_size = 80
 
-// Where and when one journey ended.
-pub data Ending { at: Vec2, fate: Fate, tick: Int }
+// Where and when one journey ended, and how far the bird had flown.
+pub data Ending { at: Vec2, fate: Fate, tick: Int, flock: Int, miles: Int }
 
 pub data Tally { fledged: Int = 0, arrived: Int = 0, stayed: Int = 0, drowned: Int = 0 }
 
@@ -52,7 +52,8 @@ pub fn Migration.step(edit self, tricks: Tricks) {
 
     fate = traveler.step(scene) else continue
     finished.push(traveler.id)
-    @endings.push(Ending { at: traveler.at(), fate, tick: @tick })
+    (flock, miles) = (traveler.flock, traveler.bird.body.miles_flown)
+    @endings.push(Ending { at: traveler.at(), fate, tick: @tick, flock, miles })
     @tally.count(fate)
   }
 
