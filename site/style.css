@@ -113,9 +113,9 @@ h2 { margin: 0; font-size: 1.2rem; font-weight: 500; }
 .trail-misled { --ink: #ff5f79 }
 .trail-followed { --ink: white }
 
-.lessons { display: grid; grid-template-columns: 1fr 1fr; gap: 0.4rem; padding-top: 0.8rem; border-top: 1px solid var(--line); }
-.lessons h2 { grid-column: 1 / -1; }
-.lessons button { border: 1px solid var(--line); }
+.lessons, .experiment { display: grid; grid-template-columns: 1fr 1fr; gap: 0.4rem; padding-top: 0.8rem; border-top: 1px solid var(--line); }
+.lessons h2, .experiment > :not(button) { grid-column: 1 / -1; }
+.lessons button, .experiment button { border: 1px solid var(--line); }
 .panel .lessons button[aria-pressed="true"] { background: #2b3a73; color: white; }
 
 .caption { grid-area: stage; place-self: end center; z-index: 1; display: flex; align-items: center; gap: 0.5rem; max-width: min(38rem, 96%); margin-bottom: 0.6rem; }

@@ -2,6 +2,7 @@
 import widgets/tooltips { Tooltips }
 import ./page/bird_panel { BirdPanel }
 import ./page/clock_panel { ClockPanel }
+import ./page/experiment_panel { ExperimentPanel }
 import ./page/help { Help }
 import ./page/legend { Legend }
 import ./page/lesson_panel { Caption, LessonPanel }
@@ -23,6 +24,7 @@ view Page() {
         </header>
         <SkyDial/>
         <TricksPanel/>
+        <ExperimentPanel/>
         <LessonPanel/>
       </div>
       <div class="panel right">

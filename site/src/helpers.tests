@@ -1,9 +1,18 @@
 import shading { Vec2 }
-import test_tabs { BrowserTab, css }
+import test_tabs { BrowserTab, css, open_blank_tab, wait }
 import ./draw/dial
 import ./page/state
 import ./world/migration { Migration }
 import ./world/traveler { Traveler }
+
+// A tab with no GPU still runs the world and shows its text, and is far quicker.
+pub fn open_panels() -> BrowserTab {
+  tab = open_blank_tab()
+  tab.set_frame_rate(10)
+  tab.visit("/")
+  wait(100ms)
+  tab
+}
 
 // The same world as the page's, some ticks after it opens, which lets a test know where to look.
 pub fn world_after(ticks: Int) -> Migration {

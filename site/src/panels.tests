@@ -1,22 +1,13 @@
 // The page's text and controls.
 import shading { Vec2, vec2 }
 import test_tabs { BrowserTab, becomes_true, css, open_blank_tab, open_tab, role, wait }
-import ./helpers { dial_pixel, drag, followed_in, world_after }
+import ./helpers { dial_pixel, drag, followed_in, open_panels, world_after }
 import ./page/lessons { Lesson }
 import ./page/words
 import ./rules/angle
 import ./world/migration { Migration }
 
 with test_tabs
-
-// A tab with no GPU still runs the world and shows its text, and is far quicker.
-fn open_panels() -> BrowserTab {
-  tab = open_blank_tab()
-  tab.set_frame_rate(10)
-  tab.visit("/")
-  wait(100ms)
-  tab
-}
 
 test "a browser with no GPU is told so" {
   tab = open_tab("/")

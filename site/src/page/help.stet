@@ -4,7 +4,7 @@ import widgets/dialog { Dialog }
 import widgets/shortcuts { Command }
 import ./state
 
-type Order = pause | hurry | magnet | next_flock | remove_tricks | help
+type Order = pause | hurry | magnet | next_flock | remove_tricks | experiment | help
 
 const commands: List<Command<Order>> = [
   Command { id: :pause, label: "Pause or play", keys: "p" },
@@ -12,6 +12,7 @@ const commands: List<Command<Order>> = [
   Command { id: :next_flock, label: "Follow a bird in another flock", keys: "n" },
   Command { id: :magnet, label: "Put the magnet under the followed bird", keys: "m" },
   Command { id: :remove_tricks, label: "Remove the tricks", keys: "r" },
+  Command { id: :experiment, label: "New experiment", keys: "e" },
   Command { id: :help, label: "Show this", keys: "?" },
 ]
 
@@ -26,6 +27,7 @@ pub fn press(key: KeyEvent) {
     :next_flock => state.follow_next_flock()
     :magnet => if state.report is some(report) { state.move_magnet(report.traveler.at()) }
     :remove_tricks => state.remove_tricks()
+    :experiment => state.begin_experiment()
     :help => @is_open = true
   }
 }

@@ -1,7 +1,9 @@
-// The buttons that start a lesson, and its captions.
+// The buttons that start a lesson, and the captions of a lesson or a new experiment.
 import icons { Icon }
+import ../world/clock
 import ./lessons { Lesson }
 import ./state
+import ./words
 
 pub view LessonPanel() {
   <section class="lessons" aria-label="Lessons">
@@ -18,16 +20,19 @@ pub view LessonPanel() {
   </section>
 }
 
+live caption: Text? = if state.showing is some(showing) {
+  showing.stage(state.world.tick)?.caption else "Clearing the sky, and hurrying on to morning…"
+} else if state.is_hurrying {
+  "Hurrying on to morning…"
+} else if state.is_setting_up {
+  "A new flock is at {words.nest_on(clock.day_of(state.world.tick))}. Set your tricks, paint any weather, and press Play."
+} else {
+  none
+}
+
 pub view Caption() {
-  <div class="caption" class.showing={state.showing is not none}>
-    <p role="status">
-      if state.showing is some(showing) {
-        {
-          showing.stage(state.world.tick)?.caption
-            else "Clearing the sky, and hurrying on to morning…"
-        }
-      }
-    </p>
+  <div class="caption" class.showing={@caption is not none}>
+    <p role="status">{@caption else ""}</p>
     if state.showing is not none {
       <button class="icon ghost small" aria-label="End the lesson" on.click={state.end_lesson()}>
         <Icon name={icons.x}/>

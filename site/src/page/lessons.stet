@@ -46,8 +46,7 @@ pub fn Showing.subject(self, world: Migration) -> Traveler? {
     every one in world.travelers { one.flock != clock.day_of(@morning) }
   }
 
-  flock = world.travelers.filter(one => one.flock == clock.day_of(@morning))
-  flock.min_by(one => (one.at() - @nest).length_squared())
+  world.nearest_to_nest(clock.day_of(@morning))
 }
 
 // Does to the world whatever is due at this tick. Between stages the viewer is free to interfere.

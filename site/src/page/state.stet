@@ -2,6 +2,7 @@
 import shading { Vec2, vec2 }
 import ../world/clock
 import ../world/migration { Migration }
+import ../world/notebook { Notebook }
 import ../world/report { Report }
 import ../world/tricks { Magnet, Tricks, farthest_slide }
 import ../world/weather { Kind }
@@ -81,10 +82,13 @@ pub fn time() -> F32 { F32(F64(@world.tick) + @progress) }
 
 pub fn set_pace(chosen: Pace) { @pace = chosen }
 
+const hurry = 6.0
+
 // A lesson hurries to its morning, and then goes slowly enough for its captions to be read.
 fn speed() -> F64 {
+  if @is_hurrying { return @pace.speed * hurry }
   lesson = @showing else return @pace.speed
-  @pace.speed * (if @world.tick < lesson.morning { 6.0 } else { 0.7 })
+  @pace.speed * (if @world.tick < lesson.morning { hurry } else { 0.7 })
 }
 
 task run {
@@ -96,10 +100,11 @@ task run {
     @progress += min(now - last_frame, 250.0) / 1000.0 * clock.ticks_per_second * speed()
     last_frame = now
     while @progress >= 1.0 {
-      @world.step(@tricks)
+      @progress -= 1.0
+      @notebook.step(edit @world, @tricks)
       keep_following()
       keep_teaching()
-      @progress -= 1.0
+      keep_experimenting()
     }
   }
 }
@@ -131,12 +136,58 @@ pub fn set_changeable_weather(is_on: Bool) {
   @world.weather.set_changeable(is_on)
 }
 
+// ## Experiments
+
+pub var notebook = Notebook()
+pub var is_one_dusk_only = true
+
+// A lesson's experiment has neither the pause nor the switch.
+var is_viewers_experiment = false
+
+pub live is_experimenting = @notebook.latest?.is_running() else false
+
+// How many ticks ago the flock of the viewer's own experiment hatched. It's negative until then.
+live flock_age: Int? = if @is_viewers_experiment {
+  @notebook.latest.map(experiment => @world.tick - experiment.morning())
+} else {
+  none
+}
+
+// The world pauses once the flock is there to be seen.
+const age_at_pause = 1
+pub live is_hurrying = @flock_age is some(age) and age < age_at_pause
+pub live is_setting_up = @flock_age == age_at_pause and @pace == :paused
+
+pub fn begin_experiment() {
+  end_lesson()
+  remove_tricks()
+  @notebook.begin_experiment(@world.tick)
+  @is_viewers_experiment = true
+  @pace = :normal
+}
+
+pub fn end_experiment() { @notebook.end_experiment() }
+
+pub fn set_one_dusk_only(is_on: Bool) { @is_one_dusk_only = is_on }
+
+fn keep_experimenting() {
+  if @flock_age == age_at_pause {
+    @followed_id = @world.nearest_to_nest(clock.day_of(@world.tick))?.id
+    @pace = :paused
+    @progress = 0.0  // The rest of this frame's ticks are left undone.
+  }
+
+  if @flock_age == clock.night_begins and @is_one_dusk_only { remove_tricks() }
+}
+
 // ## Lessons
 
 pub var showing: Showing? = none
 
 pub fn begin_lesson(lesson: Lesson) {
   @showing = Showing(lesson, @world.tick)
+  @notebook.begin_experiment(@world.tick)
+  @is_viewers_experiment = false
   @pace = :normal
   @world.weather.set_changeable(false)
   remove_tricks()

@@ -88,6 +88,11 @@ pub fn Migration.members_of(self, flock: Int) -> List<Traveler> {
   @travelers.filter(one => one.flock == flock)
 }
 
+// The bird of a flock that's nearest to the middle of its nest.
+pub fn Migration.nearest_to_nest(self, flock: Int) -> Traveler? {
+  @members_of(flock).min_by(one => (one.at() - nest_on(flock)).length_squared())
+}
+
 pub fn nest_on(day: Int) -> Vec2 { stops.nesting_grounds[day % stops.nesting_grounds.size].at }
 
 fn Migration.begin_day(edit self) {
