@@ -22,7 +22,7 @@ main {
   position: fixed;
   inset: 0;
   display: grid;
-  grid-template: "left stage right" minmax(0, 1fr) "left tools right" auto / 20rem minmax(0, 1fr) 19rem;
+  grid-template: "left stage right" minmax(0, 1fr) "left tools right" auto "left record record" auto / 20rem minmax(0, 1fr) 19rem;
   color: #e4e9f7;
   background: none;
 }
@@ -122,6 +122,35 @@ h2 { margin: 0; font-size: 1.2rem; font-weight: 500; }
 .caption.showing { padding: 0.55rem 0.5rem 0.55rem 1rem; border: 1px solid var(--line); border-radius: 0.6rem; background: #070c1ee6; }
 .caption p { margin: 0; font: clamp(0.85rem, 1.3vw, 1.15rem)/1.3 var(--font-heading); color: #f1ecdf; }
 
+/* The open record is a strip under the map, whose height stays the same as it gains rows. */
+.record {
+  grid-area: record;
+  display: grid;
+  grid-template: "title title" auto "nights outcomes" minmax(0, 1fr) / minmax(0, 1fr) auto;
+  gap: 0.3rem 1rem;
+  height: min(15rem, 40dvh);
+  padding: 0.45rem 1.4rem 0.5rem 1rem;
+  border: solid var(--line);
+  border-width: 1px 0 0 1px;
+  border-radius: 0.6rem 0 0;
+  background: #070c1ee6;
+}
+.record > .row { grid-area: title; }
+.record h2 small { display: inline; margin-left: 0.3rem; font: 0.8rem var(--font-sans); color: var(--dim); }
+.record :is(.nights, .outcomes) { --border: var(--line); --muted-foreground: var(--dim); margin: 0; padding: 0; scrollbar-width: thin; }
+.record :is(th, td) { height: auto; padding: 0.2rem 0.35rem; font-size: 0.8rem; background: none; }
+.record th { background: #070c1e; }
+.record tr { background: none; }
+.record th, .record th * { font-size: 0.72rem; line-height: 1.15; white-space: normal; }
+.record td:nth-child(n + 9) { min-width: 5rem; line-height: 1.15; white-space: normal; }
+.nights { grid-area: nights; }
+.nights :is(td, th):nth-child(n + 2):nth-child(-n + 4) { color: #ffd98a; }
+.nights td:nth-child(8) { font-weight: 600; }
+.outcomes { grid-area: outcomes; }
+.outcomes :is(td, th):nth-child(2) { color: #ffd98a; }
+main:has(.record) .right { gap: 0.55rem; padding-block: 0.8rem 0.4rem; }
+main:has(.record) .bird { gap: 0.55rem; }
+
 .help { align-self: start; }
 .about { width: min(38rem, 94vw); max-width: none; background: #0b1226; }
 .panel .about p { margin: 0 0 0.7rem; color: #d3daee; }
@@ -133,6 +162,16 @@ h2 { margin: 0; font-size: 1.2rem; font-weight: 500; }
   main { grid-template: "panels stage" minmax(0, 1fr) "panels tools" auto / 20rem minmax(0, 1fr); }
   .panels { grid-area: panels; display: flex; flex-direction: column; gap: 1rem; padding: 1.1rem 1.4rem; overflow-y: auto; scrollbar-width: thin; background: #040712a0; }
   .panel { display: contents; }
+  .record { flex: none; grid-template: "title" "nights" "outcomes" / minmax(0, 1fr); gap: 0.75rem; height: auto; padding: 0.8rem 0 0; border-left: 0; border-radius: 0; background: none; }
+
+  /* A night is a card, with the birds' figures over their twins'. */
+  .nights { max-height: 24rem; }
+  .nights :is(table, tbody) { display: block; }
+  .nights thead { display: none; }
+  .nights tr { display: grid; grid-template-columns: repeat(3, 1fr); padding-block: 0.4rem; border-top: 1px solid var(--line); }
+  .record .nights td { padding-block: 0.1rem; border: 0; text-align: left; }
+  .nights td:first-child { grid-column: 1 / -1; }
+  .nights [data-heading]::before { content: attr(data-heading); display: block; font-size: 0.68rem; font-weight: 400; color: var(--dim); }
   .panel > header, .clock { order: -1; }
 }
 

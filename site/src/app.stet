@@ -7,6 +7,7 @@ import ./page/help { Help }
 import ./page/legend { Legend }
 import ./page/lesson_panel { Caption, LessonPanel }
 import ./page/map { Stage, Toolbar }
+import ./page/record_panel { RecordPanel }
 import ./page/screen { Screen }
 import ./page/sky_dial { SkyDial }
 import ./page/state
@@ -27,6 +28,7 @@ view Page() {
         <ExperimentPanel/>
         <LessonPanel/>
       </div>
+      if state.shown_record is some(record) { <RecordPanel key={record.day} record={record}/> }
       <div class="panel right">
         <ClockPanel/>
         if state.report is some(report) { <BirdPanel report={report}/> }

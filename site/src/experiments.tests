@@ -1,7 +1,9 @@
 // Experiments, as the viewer runs and reads them.
+import shading { vec2 }
 import test_tabs { BrowserTab, becomes_true, css, role, wait }
-import ./helpers { open_panels }
+import ./helpers { drag, open_panels, world_after }
 import ./page/lessons { Lesson }
+import ./world/tricks { Magnet, Tricks }
 
 with test_tabs
 
@@ -25,6 +27,7 @@ fn set_up() -> BrowserTab {
 }
 
 test "a new experiment removes the tricks, hurries to morning, and pauses on the new flock" {
+  set_time_limit(3m)
   tab = open_panels()
   tab.set_frame_rate(each(4, 60))
   expect tab.is_disabled("End experiment") and tab.is_checked("One dusk only")
@@ -48,6 +51,7 @@ test "a new experiment removes the tricks, hurries to morning, and pauses on the
 }
 
 test "One dusk only removes the tricks as the first night falls, and on no other night" {
+  set_time_limit(3m)
   is_on = each(true, false)
   tab = set_up()
   if not is_on { tab.click("One dusk only") }
@@ -67,6 +71,7 @@ test "One dusk only removes the tricks as the first night falls, and on no other
 }
 
 test "an experiment that's ended no longer hurries, pauses or removes a trick" {
+  set_time_limit(3m)
   tab = open_panels()
   tab.click("New experiment")
   tab.click("End experiment")
@@ -79,6 +84,7 @@ test "an experiment that's ended no longer hurries, pauses or removes a trick" {
 }
 
 test "a lesson's experiment has no pause and no switch, though it replaces one that had" {
+  set_time_limit(3m)
   tab = open_panels()
   tab.click("New experiment")
   tab.click(Lesson.stars.title)
@@ -93,6 +99,7 @@ test "a lesson's experiment has no pause and no switch, though it replaces one t
 }
 
 test "a new experiment ends a lesson, and ending a lesson's experiment doesn't" {
+  set_time_limit(3m)
   tab = open_panels()
   tab.click(Lesson.sunset.title)
   wait(2s)
@@ -103,4 +110,174 @@ test "a new experiment ends a lesson, and ending a lesson's experiment doesn't" 
   expect not tab.is_visible("End the lesson") and tab.is_checked("Weather")
   wait_for_pause(tab)
   expect clock_of(tab) == "Day 9, daylight" and tab.is_disabled("Remove tricks")
+}
+
+// ## The record
+
+const tern_head = vec2(900, 170)
+
+fn use_tool(tab: BrowserTab, tool: Str, at: shading.Vec2 = tern_head) {
+  tab.click(role(:button, tool))
+  drag(tab, at, at)
+}
+
+fn title_of(tab: BrowserTab) -> Text { tab.texts(css(".record h2")).join("") }
+
+// `birds` and `twins` are how many are flying, their mean and their agreement.
+data ShownRow { birds: List<Text>, twins: List<Text>, bend: Text, tricks: List<Text> }
+
+// From the first night on.
+fn rows_of(tab: BrowserTab) -> List<ShownRow> {
+  cells = tab.texts(css(".nights [data-heading]"))
+  List.filled_by(cells.size / 10, k => {
+    row = cells[cells.size - 10 * (k + 1)..]
+    expect row[0] == "{k + 1}"
+    ShownRow { birds: row[1..4], twins: row[4..7], bend: row[7], tricks: row[8..10] }
+  })
+}
+
+fn birds_outcomes(tab: BrowserTab) -> List<Text> { tab.texts(css(".outcomes td:nth-child(2)")) }
+
+fn twins_outcomes(tab: BrowserTab) -> List<Text> { tab.texts(css(".outcomes td:nth-child(3)")) }
+
+fn number(figure: Str) -> F64 {
+  figure.replace("−", "-").replace("°", "").replace("%", "").to_float()
+    else panic("{figure} isn't a number")
+}
+
+fn is_about(figure: Str, wanted: F64, slack: F64 = 3.0) -> Bool {
+  (number(figure) - wanted).abs() <= slack
+}
+
+fn run_to_row(tab: BrowserTab, night: Int) {
+  tab.set_frame_rate(4)
+  tab.click(role(:button, "Fast forward"))
+  while rows_of(tab).size < night { wait(250ms) }
+}
+
+fn run_to_the_end(tab: BrowserTab) {
+  tab.set_frame_rate(4)
+  tab.click(role(:button, "Fast forward"))
+  while tab.is_enabled("End experiment") { wait(2s) }
+  expect title_of(tab) == "Day 8 at Tern Head finished"
+}
+
+test "a new record has its headings, 80 of each on the way, and no row" {
+  set_time_limit(3m)
+  tab = set_up()
+  expect title_of(tab) == "Day 8 at Tern Head running"
+  expect tab.is_visible("The first row comes at midnight.")
+  expect tab.texts(css(".nights th")).join(", ")
+    == "Night, Birds flying, Birds' mean, Birds' agreement, Twins flying, Twins' mean, Twins' agreement, Bend, Tricks at dusk, Tricks at midnight"
+  expect tab.texts(css(".outcomes tr")) == [
+    "Outcome Birds Twins",
+    "On the way 80 80",
+    "Arrived 0 0",
+    "Gave up 0 0",
+    "Lost at sea 0 0",
+    "Miles to arrive – –",
+    "Days to arrive – –",
+  ]
+}
+
+test "with no trick, the birds' figures equal the twins', in weather that comes or is painted" {
+  set_time_limit(5m)
+  tab = set_up()
+  tab.click("Weather")
+  run_to_row(tab, 1)
+  wait(2500ms)
+  expect clock_of(tab) == "Day 9, daylight"
+  use_tool(tab, "Cloud", at: vec2(900, 400))
+  expect tab.texts(css(".bird small")) == ["fledged on day 8"]
+  wait(1s)
+  expect tab.has_text(css(".gauge.cue-stars"), "hidden by cloud")
+
+  run_to_the_end(tab)
+  rows = rows_of(tab)
+  expect rows.size >= 6 and birds_outcomes(tab) == twins_outcomes(tab)
+  for row in rows {
+    expect row.birds == row.twins and row.tricks == ["none", "none"]
+    expect row.bend == if row.birds[0] == "0" { "–" } else { "0°" }
+  }
+}
+
+test "a dusk on the magnet costs miles and days, kept sunsets cost all, and the twins feel neither" {
+  set_time_limit(10m)
+  magnet = set_up()
+  use_tool(magnet, "Magnet")
+  run_to_the_end(magnet)
+  (rows, birds, twins) = (rows_of(magnet), birds_outcomes(magnet), twins_outcomes(magnet))
+  magnet.close()
+
+  first = rows[0]
+  expect first.birds[0] == "80"
+    and is_about(first.birds[1], -27.0)
+    and is_about(first.birds[2], 98.0)
+  expect first.twins[0] == "80" and is_about(first.twins[1], 3.0) and is_about(first.twins[2], 98.0)
+  expect is_about(first.bend, -30.0) and first.tricks == ["magnet +120° at Tern Head", "none"]
+  expect is_about(rows[1].bend, -9.0) and number(rows[4].bend).abs() < 4.0
+  expect birds[..4] == ["0", "80", "0", "0"] and twins[..4] == ["0", "80", "0", "0"]
+  expect is_about(birds[4], 1199.0, slack: 15.0) and is_about(birds[5], 6.2, slack: 0.15)
+  expect is_about(twins[4], 1171.0, slack: 15.0) and is_about(twins[5], 5.8, slack: 0.15)
+
+  sunset = set_up()
+  sunset.click("One dusk only")
+  sunset.type("Slide the sunset", "90")
+  run_to_the_end(sunset)
+  (bent, lost) = (rows_of(sunset), birds_outcomes(sunset))
+  for k, bend in [53.0, 78.0, 86.0] { expect is_about(bent[k].bend, bend) }
+  expect bent.all(row => row.tricks == ["sunset +90°", "sunset +90°"])
+  expect lost[..2] == ["0", "0"] and lost[4..] == ["–", "–"]
+  expect is_about(lost[2], 70.0) and is_about(lost[3], 10.0)
+
+  expect twins_outcomes(sunset) == twins and bent.size > rows.size
+  for k, row in bent {
+    expect row.twins == (rows.get(k)?.twins else ["0", "–", "–"])
+  }
+}
+
+test "the page's tally is that of a world with no twins" {
+  set_time_limit(5m)
+  tab = set_up()
+  use_tool(tab, "Magnet")
+  tab.set_frame_rate(4)
+  tab.click(role(:button, "Fast forward"))
+  wait(50s)
+  expect twins_outcomes(tab)[1] == "80"
+
+  var world = world_after(1)
+  world.weather.set_changeable(false)
+  while world.tick < 1401 + 2000 {
+    is_set = 1401 <= world.tick < 1480
+    world.step(
+      if is_set { Tricks { magnet: Magnet { at: tern_head, turn: 120 } } } else { Tricks {} }
+    )
+  }
+
+  tally = world.tally
+  expect tab.texts(css(".tally dd"))
+    == [world.travelers.size, tally.arrived, tally.stayed, tally.drowned].map(n => n.with_commas())
+}
+
+test "birds that have only a turned sky fly north, and their twins south" {
+  set_time_limit(3m)
+  tab = set_up()
+  tab.click("One dusk only")
+  for tool in ["Haze", "Aurora"] { use_tool(tab, tool) }
+  tab.type("Rotate the stars", "180")
+  run_to_row(tab, 1)
+  row = rows_of(tab)[0]
+  expect number(row.birds[1]).abs() >= 155.0 and is_about(row.twins[1], 3.0)
+  expect 150.0 < number(row.bend).abs() <= 180.0
+}
+
+test "a night when no cue can be sensed is a row of dashes" {
+  set_time_limit(3m)
+  tab = set_up()
+  for tool in ["Haze", "Cloud", "Aurora"] { use_tool(tab, tool) }
+  run_to_row(tab, 2)
+  rows = rows_of(tab)
+  expect rows[0].birds == ["0", "–", "–"] and rows[0].twins == ["0", "–", "–"]
+  expect rows[0].bend == "–" and rows[1].bend == "0°"
+  expect is_about(rows[1].birds[0], 80.0) and is_about(rows[1].twins[0], 80.0)
 }

@@ -3,6 +3,7 @@ import shading { Vec2, vec2 }
 import ../world/clock
 import ../world/migration { Migration }
 import ../world/notebook { Notebook }
+import ../world/record { Record }
 import ../world/report { Report }
 import ../world/tricks { Magnet, Tricks, farthest_slide }
 import ../world/weather { Kind }
@@ -161,9 +162,14 @@ pub live is_setting_up = @flock_age == age_at_pause and @pace == :paused
 pub fn begin_experiment() {
   end_lesson()
   remove_tricks()
-  @notebook.begin_experiment(@world.tick)
-  @is_viewers_experiment = true
+  watch_next_flock(is_viewers: true)
   @pace = :normal
+}
+
+fn watch_next_flock(is_viewers: Bool) {
+  @notebook.begin_experiment(@world.tick)
+  @is_viewers_experiment = is_viewers
+  @open_day = @notebook.latest?.record.day
 }
 
 pub fn end_experiment() { @notebook.end_experiment() }
@@ -180,14 +186,26 @@ fn keep_experimenting() {
   if @flock_age == clock.night_begins and @is_one_dusk_only { remove_tricks() }
 }
 
+// ## The record that's open
+
+var open_day: Int? = none
+
+// A new experiment's record is open before it has the row that puts it in the notebook.
+pub live shown_record: Record? = if @notebook.latest?.record.day == @open_day {
+  @notebook.latest?.record
+} else {
+  @notebook.records().first_where(record => record.day == @open_day)
+}
+
+pub fn open_record(day: Int?) { @open_day = day }
+
 // ## Lessons
 
 pub var showing: Showing? = none
 
 pub fn begin_lesson(lesson: Lesson) {
   @showing = Showing(lesson, @world.tick)
-  @notebook.begin_experiment(@world.tick)
-  @is_viewers_experiment = false
+  watch_next_flock(is_viewers: false)
   @pace = :normal
   @world.weather.set_changeable(false)
   remove_tricks()

@@ -1,0 +1,81 @@
+// The record that's open: its nights, and what became of the birds and their twins.
+import fields
+import icons { Icon }
+import extra/data_table
+import ../world/record { Record, Row }
+import ./figures { Measure, Outcome }
+import ./state
+
+pub view RecordPanel(record: Record) {
+  <section class="record" aria-label="The open record">
+    <div class="row">
+      <h2>"{figures.name_of(record)} " <small>{figures.status_of(record.status)}</small></h2>
+      <button
+        class="icon ghost small end"
+        aria-label="Close the record"
+        on.click={state.open_record(none)}
+      >
+        <Icon name={icons.x}/>
+      </button>
+    </div>
+    <Nights rows={record.rows}/>
+    <Outcomes record={record}/>
+  </section>
+}
+
+data Night { number: Int, cells: List<Text> }
+Night is fields.Fields
+
+const night_columns: List<data_table.Column> = Measure.all.map(
+  measure => data_table.column(
+    measure.name,
+    measure.heading,
+    numeric: measure is not :night | :at_dusk | :at_midnight,
+    has_data: false,
+  )
+)
+
+// The newest is at the top, where it's in view however many there are.
+view Nights(rows: List<Row>) {
+  live nights = List
+    .filled_by(rows.size, k => Night {
+      number: k + 1,
+      cells: Measure.all.map(measure => measure.of(k + 1, rows[k]).shown()),
+    })
+    .reversed()
+  live table = data_table.table(@nights, night => "{night.number}", night_columns)
+
+  <data_table.Table
+    class="nights"
+    table={@table}
+    label="Nights"
+    cards={false}
+    empty="The first row comes at midnight."
+  >
+    view cell(night, field) {
+      measure = Measure.from_name(field) else return
+      <span data-heading={measure.heading}>{night.cells[Int(measure)]}</span>
+    }
+  </data_table.Table>
+}
+
+data Line { outcome: Text, birds: Text, twins: Text }
+Line is fields.Fields
+
+const outcome_columns: List<data_table.Column> = [
+  data_table.column("outcome", "Outcome", sortable: false),
+  data_table.column("birds", "Birds", sortable: false, numeric: true),
+  data_table.column("twins", "Twins", sortable: false, numeric: true),
+]
+
+view Outcomes(record: Record) {
+  live lines = Outcome.all.map(outcome => Line {
+    outcome: outcome.heading,
+    birds: outcome.of(record.birds).shown(),
+    twins: outcome.of(record.twins).shown(),
+  })
+
+  live table = data_table.table(@lines, line => line.outcome, outcome_columns)
+
+  <data_table.Table class="outcomes" table={@table} label="Outcomes" cards={false}/>
+}
