@@ -6,6 +6,8 @@
   --font-heading: "Iowan Old Style", "Palatino Linotype", Palatino, Georgia, serif;
   --line: #9db4ff24;
   --dim: #9ca8c6;
+  --birds: #ffd98a;
+  --twins: #dfe3ea;
 }
 
 /* These match site/src/draw/inks.stet. */
@@ -126,7 +128,7 @@ h2 { margin: 0; font-size: 1.2rem; font-weight: 500; }
 .record {
   grid-area: record;
   display: grid;
-  grid-template: "title title" auto "nights outcomes" minmax(0, 1fr) / minmax(0, 1fr) auto;
+  grid-template: "plot title title" auto "plot nights outcomes" minmax(0, 1fr) / auto minmax(0, 1fr) auto;
   gap: 0.3rem 1rem;
   height: min(15rem, 40dvh);
   padding: 0.45rem 1.4rem 0.5rem 1rem;
@@ -144,10 +146,27 @@ h2 { margin: 0; font-size: 1.2rem; font-weight: 500; }
 .record th, .record th * { font-size: 0.72rem; line-height: 1.15; white-space: normal; }
 .record td:nth-child(n + 9) { min-width: 5rem; line-height: 1.15; white-space: normal; }
 .nights { grid-area: nights; }
-.nights :is(td, th):nth-child(n + 2):nth-child(-n + 4) { color: #ffd98a; }
+.record .nights td:first-child { padding-block: 0.1rem; }
+.nights button { min-width: 2rem; height: 1.4rem; min-height: 0; padding: 0 0.4rem; border: 1px solid var(--line); background: #0b1226; }
+.nights button[aria-pressed="true"] { border-color: #9db4ff; background: #2b3a73; color: white; }
+.nights :is(td, th):nth-child(n + 2):nth-child(-n + 4) { color: var(--birds); }
 .nights td:nth-child(8) { font-weight: 600; }
 .outcomes { grid-area: outcomes; }
-.outcomes :is(td, th):nth-child(2) { color: #ffd98a; }
+.outcomes :is(td, th):nth-child(2) { color: var(--birds); }
+.plot { grid-area: plot; margin: 0; }
+.plot svg { display: block; width: calc(min(15rem, 40dvh) - 2.4rem); margin: auto; }
+.plot .rim, .plot .axes { fill: none; stroke: #9db4ff50; }
+.plot .axes { stroke: var(--line); }
+.plot text { fill: var(--dim); font: 15px var(--font-heading); text-anchor: middle; dominant-baseline: central; }
+.plot g circle { stroke: var(--ink); stroke-opacity: 0.7; fill: none; }
+.plot line { stroke: var(--ink); stroke-width: 2.5; stroke-linecap: round; }
+.plot .birds { --ink: var(--birds); }
+.plot .birds circle { stroke: none; fill: var(--ink); fill-opacity: 0.6; }
+.plot .twins { --ink: var(--twins); }
+.plot .twins line { stroke-width: 5; stroke-opacity: 0.45; }
+.plot figcaption { display: flex; justify-content: center; gap: 0.6rem; margin: 0.1rem 0 0; font-size: 0.75rem; color: var(--dim); }
+.plot figcaption .birds::before { content: "● "; color: var(--ink); }
+.plot figcaption .twins::before { content: "○ "; color: var(--ink); }
 main:has(.record) .right { gap: 0.55rem; padding-block: 0.8rem 0.4rem; }
 main:has(.record) .bird { gap: 0.55rem; }
 
@@ -162,7 +181,8 @@ main:has(.record) .bird { gap: 0.55rem; }
   main { grid-template: "panels stage" minmax(0, 1fr) "panels tools" auto / 20rem minmax(0, 1fr); }
   .panels { grid-area: panels; display: flex; flex-direction: column; gap: 1rem; padding: 1.1rem 1.4rem; overflow-y: auto; scrollbar-width: thin; background: #040712a0; }
   .panel { display: contents; }
-  .record { flex: none; grid-template: "title" "nights" "outcomes" / minmax(0, 1fr); gap: 0.75rem; height: auto; padding: 0.8rem 0 0; border-left: 0; border-radius: 0; background: none; }
+  .record { flex: none; grid-template: "title" "plot" "nights" "outcomes" / minmax(0, 1fr); gap: 0.75rem; height: auto; padding: 0.8rem 0 0; border-left: 0; border-radius: 0; background: none; }
+  .plot svg { width: 12rem; }
 
   /* A night is a card, with the birds' figures over their twins'. */
   .nights { max-height: 24rem; }
@@ -171,7 +191,9 @@ main:has(.record) .bird { gap: 0.55rem; }
   .nights tr { display: grid; grid-template-columns: repeat(3, 1fr); padding-block: 0.4rem; border-top: 1px solid var(--line); }
   .record .nights td { padding-block: 0.1rem; border: 0; text-align: left; }
   .nights td:first-child { grid-column: 1 / -1; }
-  .nights [data-heading]::before { content: attr(data-heading); display: block; font-size: 0.68rem; font-weight: 400; color: var(--dim); }
+  .nights button { gap: 0.3rem; height: 2rem; padding-inline: 0.8rem; }
+  .nights [data-heading]::before { content: attr(data-heading); }
+  .nights span[data-heading]::before { display: block; font-size: 0.68rem; font-weight: 400; color: var(--dim); }
   .panel > header, .clock { order: -1; }
 }
 

@@ -281,3 +281,98 @@ test "a night when no cue can be sensed is a row of dashes" {
   expect rows[0].bend == "–" and rows[1].bend == "0°"
   expect is_about(rows[1].birds[0], 80.0) and is_about(rows[1].twins[0], 80.0)
 }
+
+// ## The plot
+
+// Where a mark is, in degrees clockwise from the bottom of the plot, and its distance from the
+// middle.
+fn polar(tab: BrowserTab, mark: Str, x: Str, y: Str) -> (F64, F64) {
+  [east, south] = [x, y].map(name => number(tab.attribute(css(mark), name) else "missing"))
+    else panic("there are two")
+  ((-east).atan2(south).to_degrees(), east.hypot(south))
+}
+
+fn dots_of(tab: BrowserTab, flock: Str) -> List<F64> {
+  List.filled_by(tab.count(css(".plot .{flock} circle")), k => {
+    polar(tab, ".plot .{flock} circle:nth-of-type({k + 1})", "cx", "cy").0
+  })
+}
+
+// The plot has a dot for each flier, and its arrows point and reach as the row says.
+fn expect_plot_of(tab: BrowserTab, night: Int) {
+  row = rows_of(tab)[night - 1]
+  expect tab.texts(css(".plot figcaption span"))[0] == "Night {night}"
+  for (flock, figures) in [("birds", row.birds), ("twins", row.twins)] {
+    expect "{tab.count(css(".plot .{flock} circle"))}" == figures[0]
+    (degrees, length) = polar(tab, ".plot .{flock} line:not(.barb)", "x2", "y2")
+    expect is_about(figures[1], degrees, slack: 0.5) and is_about(figures[2], length, slack: 0.5)
+  }
+}
+
+test "a flock that a magnet splits under haze has two groups of dots, and a shorter arrow" {
+  set_time_limit(3m)
+  tab = set_up()
+  tab.type("Turn the magnet", "-160")
+  for tool in ["Haze", "Magnet"] { use_tool(tab, tool) }
+  run_to_row(tab, 1)
+  row = rows_of(tab)[0]
+  expect 65.0 <= number(row.birds[2]) <= 85.0 and is_about(row.twins[2], 98.0)
+  expect_plot_of(tab, 1)
+
+  dots = dots_of(tab, "birds")
+  expect dots.count(dot => dot > 20.0) > 20 and dots.count(dot => dot < -20.0) > 20
+  expect dots.count(dot => dot.abs() <= 10.0) < 8
+  expect dots_of(tab, "twins").all(dot => dot.abs() < 30.0)
+}
+
+test "the plot follows the newest row, except while one is picked" {
+  set_time_limit(3m)
+  tab = set_up()
+  expect tab.count(css(".plot g circle")) == 0
+  use_tool(tab, "Magnet")
+  run_to_row(tab, 2)
+  expect_plot_of(tab, 2)
+
+  tab.press_in("Plot night 1", "enter")
+  run_to_row(tab, 3)
+  expect_plot_of(tab, 1)
+  expect tab.attribute("Plot night 1", "aria-pressed") == "true"
+
+  tab.click("Plot night 1")
+  expect_plot_of(tab, 3)
+}
+
+fn is_within(box: test_tabs.BoundingBox, frame: test_tabs.BoundingBox) -> Bool {
+  box.x >= frame.x - 1.0
+    and box.y >= frame.y - 1.0
+    and box.x + box.width <= frame.x + frame.width + 1.0
+    and box.y + box.height <= frame.y + frame.height + 1.0
+}
+
+test "the longest record fits a phone, and at 1440 by 900 it's in view with the map" {
+  set_time_limit(5m)
+  tab = set_up()
+  tab.click("One dusk only")
+  tab.type("Slide the sunset", "90")
+  tab.type("Rotate the stars", "120")
+  use_tool(tab, "Magnet", at: vec2(600, 60))
+  run_to_the_end(tab)
+  expect rows_of(tab).size >= 14
+
+  tab.resize(1440, 900)
+  [map, plot, nights, newest, outcomes] = [
+    "#map", ".plot", ".nights", ".nights tbody tr", ".outcomes",
+  ].map(selector => tab.bounding_boxes(css(selector))[0]) else panic("there are five")
+  for box in [map, plot, nights, outcomes] { expect is_within(box, tab.bounding_box(css("main"))) }
+  expect is_within(newest, nights) and map.width >= 600.0
+  expect not map.overlaps(tab.bounding_box(css(".record"))) and not plot.overlaps(nights)
+
+  for (width, height) in [(320, 640), (390, 800), (800, 390)] {
+    tab.resize(width, height)
+    for part in [".panels", ".nights", ".outcomes"] {
+      expect not tab.overflows_horizontally(css(part))
+    }
+
+    expect not tab.bounding_box(css("#map")).overlaps(tab.bounding_box(css(".panels")))
+  }
+}

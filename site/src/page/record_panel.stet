@@ -4,9 +4,14 @@ import icons { Icon }
 import extra/data_table
 import ../world/record { Record, Row }
 import ./figures { Measure, Outcome }
+import ./plot { Plot }
 import ./state
 
 pub view RecordPanel(record: Record) {
+  // The plot follows the newest night unless one is picked.
+  var picked: Int? = none
+  live plotted = @picked else record.rows.size
+
   <section class="record" aria-label="The open record">
     <div class="row">
       <h2>"{figures.name_of(record)} " <small>{figures.status_of(record.status)}</small></h2>
@@ -18,7 +23,15 @@ pub view RecordPanel(record: Record) {
         <Icon name={icons.x}/>
       </button>
     </div>
-    <Nights rows={record.rows}/>
+    <figure class="plot">
+      <Plot row={record.rows.get(@plotted - 1)}/>
+      <figcaption>
+        if @plotted > 0 { <span>"Night {@plotted}"</span> }
+        <span class="birds">"birds"</span>
+        <span class="twins">"twins"</span>
+      </figcaption>
+    </figure>
+    <Nights rows={record.rows} picked={edit @picked}/>
     <Outcomes record={record}/>
   </section>
 }
@@ -36,7 +49,7 @@ const night_columns: List<data_table.Column> = Measure.all.map(
 )
 
 // The newest is at the top, where it's in view however many there are.
-view Nights(rows: List<Row>) {
+view Nights(rows: List<Row>, edit picked: Int?) {
   live nights = List
     .filled_by(rows.size, k => Night {
       number: k + 1,
@@ -54,7 +67,19 @@ view Nights(rows: List<Row>) {
   >
     view cell(night, field) {
       measure = Measure.from_name(field) else return
-      <span data-heading={measure.heading}>{night.cells[Int(measure)]}</span>
+      if measure == :night {
+        <button
+          class="small"
+          data-heading={measure.heading}
+          aria-label="Plot night {night.number}"
+          aria-pressed={@picked == night.number}
+          on.click={@picked = if @picked == night.number { none } else { night.number }}
+        >
+          "{night.number}"
+        </button>
+      } else {
+        <span data-heading={measure.heading}>{night.cells[Int(measure)]}</span>
+      }
     }
   </data_table.Table>
 }
