@@ -120,6 +120,9 @@ h2 { margin: 0; font-size: 1.2rem; font-weight: 500; }
 .lessons button, .experiment button { border: 1px solid var(--line); }
 .panel .lessons button[aria-pressed="true"] { background: #2b3a73; color: white; }
 
+.notebook { display: flex; align-items: center; gap: 0.6rem; font-weight: 400; }
+.notebook select { flex: 1; min-width: 0; height: 1.9rem; min-height: 0; padding-block: 0; font-size: 0.8rem; border-color: var(--line); background-color: #0b1226; }
+
 .caption { grid-area: stage; place-self: end center; z-index: 1; display: flex; align-items: center; gap: 0.5rem; max-width: min(38rem, 96%); margin-bottom: 0.6rem; }
 .caption.showing { padding: 0.55rem 0.5rem 0.55rem 1rem; border: 1px solid var(--line); border-radius: 0.6rem; background: #070c1ee6; }
 .caption p { margin: 0; font: clamp(0.85rem, 1.3vw, 1.15rem)/1.3 var(--font-heading); color: #f1ecdf; }
@@ -137,7 +140,9 @@ h2 { margin: 0; font-size: 1.2rem; font-weight: 500; }
   border-radius: 0.6rem 0 0;
   background: #070c1ee6;
 }
-.record > .row { grid-area: title; }
+.record > .row { grid-area: title; flex-wrap: nowrap; }
+.record button { flex: none; border: 1px solid var(--line); background: #0b1226; }
+.record button:hover { background: #1b2750; }
 .record h2 small { display: inline; margin-left: 0.3rem; font: 0.8rem var(--font-sans); color: var(--dim); }
 .record :is(.nights, .outcomes) { --border: var(--line); --muted-foreground: var(--dim); margin: 0; padding: 0; scrollbar-width: thin; }
 .record :is(th, td) { height: auto; padding: 0.2rem 0.35rem; font-size: 0.8rem; background: none; }
@@ -147,7 +152,7 @@ h2 { margin: 0; font-size: 1.2rem; font-weight: 500; }
 .record td:nth-child(n + 9) { min-width: 5rem; line-height: 1.15; white-space: normal; }
 .nights { grid-area: nights; }
 .record .nights td:first-child { padding-block: 0.1rem; }
-.nights button { min-width: 2rem; height: 1.4rem; min-height: 0; padding: 0 0.4rem; border: 1px solid var(--line); background: #0b1226; }
+.nights button { min-width: 2rem; height: 1.4rem; min-height: 0; padding: 0 0.4rem; }
 .nights button[aria-pressed="true"] { border-color: #9db4ff; background: #2b3a73; color: white; }
 .nights :is(td, th):nth-child(n + 2):nth-child(-n + 4) { color: var(--birds); }
 .nights td:nth-child(8) { font-weight: 600; }
@@ -170,6 +175,7 @@ h2 { margin: 0; font-size: 1.2rem; font-weight: 500; }
 main:has(.record) .right { gap: 0.55rem; padding-block: 0.8rem 0.4rem; }
 main:has(.record) .bird { gap: 0.55rem; }
 
+.toasts { --toasts-inset: 1rem 1rem auto auto; }
 .help { align-self: start; }
 .about { width: min(38rem, 94vw); max-width: none; background: #0b1226; }
 .panel .about p { margin: 0 0 0.7rem; color: #d3daee; }

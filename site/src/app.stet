@@ -1,4 +1,5 @@
 // The page. The map's canvas fills the window, and everything else lies over it.
+import widgets/toasts { ToastList }
 import widgets/tooltips { Tooltips }
 import ./page/bird_panel { BirdPanel }
 import ./page/clock_panel { ClockPanel }
@@ -41,5 +42,6 @@ view Page() {
     <Caption/>
     <Toolbar/>
     <Tooltips/>
+    <ToastList/>
   </main>
 }

@@ -376,3 +376,85 @@ test "the longest record fits a phone, and at 1440 by 900 it's in view with the 
     expect not tab.bounding_box(css("#map")).overlaps(tab.bounding_box(css(".panels")))
   }
 }
+
+// ## The notebook
+
+fn notebook_of(tab: BrowserTab) -> List<Text> { tab.texts(css(".notebook option")) }
+
+// The cells of the open record's copy.
+fn copy_of(tab: BrowserTab) -> List<List<Text>> {
+  tab.click("Copy")
+  wait(250ms)
+  expect tab.is_visible("Copied. Paste it into a spreadsheet.")
+  copied = tab.copied() else panic("something was copied")
+  copied.lines().map(line => line.split('\t').list().map(cell => "{cell}"))
+}
+
+test "a lesson stops an experiment, whose record is kept as it was, and runs its own past its end" {
+  set_time_limit(5m)
+  tab = set_up()
+  use_tool(tab, "Magnet")
+  run_to_row(tab, 2)
+  (rows, outcomes) = (rows_of(tab), tab.texts(css(".outcomes tr")))
+  tab.click("A false sunset")
+  expect notebook_of(tab) == ["Open a record", "Day 8 at Tern Head, stopped early"]
+
+  wait(3s)
+  expect title_of(tab) == "Day 10 at Far Spruce running" and twins_outcomes(tab)[0] == "80"
+  while tab.is_visible("End the lesson") {
+    expect not is_paused(tab)
+    wait(5s)
+  }
+
+  taught = rows_of(tab)
+  expect taught.size == 3 and taught[0].tricks == ["sunset +45°", "none"]
+  expect number(taught[0].bend) > 20.0 and taught[0].twins[0] == "80"
+  run_to_row(tab, 4)
+  expect notebook_of(tab) == ["Day 10 at Far Spruce, running", "Day 8 at Tern Head, stopped early"]
+
+  tab.type("Notebook", "Day 8 at Tern Head, stopped early")
+  wait(5s)
+  expect title_of(tab) == "Day 8 at Tern Head stopped early"
+  expect rows.size == 2 and rows_of(tab) == rows and tab.texts(css(".outcomes tr")) == outcomes
+  expect_plot_of(tab, 2)
+
+  lines = copy_of(tab)
+  expect lines[0].join(", ")
+    == "Night, Birds flying, Birds' mean (°), Birds' agreement (%), Twins flying, Twins' mean (°), Twins' agreement (%), Bend (°), Tricks at dusk, Tricks at midnight"
+  for k, row in rows {
+    figures = (row.birds + row.twins + [row.bend]).map(figure => "{number(figure).to_fixed(0)}")
+    expect lines[k + 1] == ["{k + 1}"] + figures + row.tricks
+  }
+
+  expect lines[3] == [""]
+  expect lines[4] == ["Outcome (Day 8 at Tern Head, stopped early)", "Birds", "Twins"]
+  expect lines[5..].map(cells => cells.join(" ")) == outcomes[1..]
+}
+
+test "a record with no row is dropped, and the notebook has the last eight until it's reloaded" {
+  set_time_limit(5m)
+  tab = set_up()
+  tab.click("End experiment")
+  expect notebook_of(tab) == ["No records yet"] and tab.count(css(".record")) == 0
+
+  for _ in 0..9 {
+    tab.click("New experiment")
+    wait_for_pause(tab)
+    run_to_row(tab, 1)
+    tab.click("End experiment")
+  }
+
+  nests = ["Cloudberry Moor", "Far Spruce", "Larch Fell", "Tern Head"]
+  names = List.filled_by(8, k => "Day {17 - k} at {nests[(16 - k) % 4]}")
+  expect notebook_of(tab) == names.map(name => "{name}, stopped early")
+  tab.click("Close the record")
+  expect tab.count(css(".record")) == 0
+
+  for name in names {
+    tab.type("Notebook", "{name}, stopped early")
+    expect title_of(tab) == "{name} stopped early" and rows_of(tab).size == 1
+  }
+
+  tab.reload()
+  expect notebook_of(tab) == ["No records yet"]
+}

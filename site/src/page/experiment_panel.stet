@@ -1,4 +1,5 @@
-// The controls that start and end an experiment.
+// The controls that start and end an experiment, and the notebook of their records.
+import ./figures
 import ./state
 
 // The label has this for the pointer, and the switch inside it for the keyboard's focus.
@@ -20,5 +21,27 @@ pub view ExperimentPanel() {
       />
       "One dusk only"
     </label>
+    <RecordPicker/>
   </section>
+}
+
+view RecordPicker() {
+  live records = state.notebook.records().reversed()
+  live chosen = @records.first_where(record => record.day == state.shown_record?.day)?.day
+
+  <label class="notebook">
+    <span>"Notebook"</span>
+    <select disabled={@records.is_empty()} value={@chosen} on.change={state.open_record(value)}>
+      if @chosen is none {
+        <option value="">
+          if @records.is_empty() { "No records yet" } else { "Open a record" }
+        </option>
+      }
+      for record in @records key record.day {
+        <option value="{record.day}">
+          "{figures.name_of(record)}, {figures.status_of(record.status)}"
+        </option>
+      }
+    </select>
+  </label>
 }

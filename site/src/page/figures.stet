@@ -1,4 +1,4 @@
-// A record in words and figures, as its two tables have them.
+// A record in words and figures, for its two tables and for a spreadsheet.
 import ../world/record { Outcomes, Record, Row }
 import ../world/stops
 import ../world/tricks { Magnet, Tricks }
@@ -26,18 +26,23 @@ pub fn Figure.shown(self) -> Text {
   }
 }
 
+// A spreadsheet takes "−27°" for text, so it gets a plain number, with the unit in the heading.
+fn Figure.plain(self) -> Text {
+  if self is :turn(some(number)) | :percent(some(number)) { "{number}" } else { @shown() }
+}
+
 // The columns of the table of nights.
-pub table Measure | heading: Str {
-  night           | "Night"
-  birds_flying    | "Birds flying"
-  birds_mean      | "Birds' mean"
-  birds_agreement | "Birds' agreement"
-  twins_flying    | "Twins flying"
-  twins_mean      | "Twins' mean"
-  twins_agreement | "Twins' agreement"
-  bend            | "Bend"
-  at_dusk         | "Tricks at dusk"
-  at_midnight     | "Tricks at midnight"
+pub table Measure | heading: Str         | unit: Str {
+  night           | "Night"              | ""
+  birds_flying    | "Birds flying"       | ""
+  birds_mean      | "Birds' mean"        | " (°)"
+  birds_agreement | "Birds' agreement"   | " (%)"
+  twins_flying    | "Twins flying"       | ""
+  twins_mean      | "Twins' mean"        | " (°)"
+  twins_agreement | "Twins' agreement"   | " (%)"
+  bend            | "Bend"               | " (°)"
+  at_dusk         | "Tricks at dusk"     | ""
+  at_midnight     | "Tricks at midnight" | ""
 }
 
 // Nights are counted from 1.
@@ -75,6 +80,26 @@ pub fn Outcome.of(self, outcomes: Outcomes) -> Figure {
     :miles => :whole(outcomes.mean_miles())
     :days => :tenths(outcomes.mean_tenths_of_days())
   }
+}
+
+// Lines of cells, with tabs between them.
+pub fn for_spreadsheet(record: Record) -> Text {
+  var lines: List<List<Text>> = [Measure.all.map(measure => "{measure.heading}{measure.unit}")]
+  for k, row in record.rows {
+    lines.push(Measure.all.map(measure => measure.of(k + 1, row).plain()))
+  }
+
+  lines.push([])
+  lines.push(["Outcome ({name_of(record)}, {status_of(record.status)})", "Birds", "Twins"])
+  for outcome in Outcome.all {
+    lines.push([
+      outcome.heading,
+      outcome.of(record.birds).plain(),
+      outcome.of(record.twins).plain(),
+    ])
+  }
+
+  lines.map(cells => "{cells.join("\t")}\n").join("")
 }
 
 fn describe(tricks: Tricks) -> Text {

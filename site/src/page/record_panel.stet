@@ -2,10 +2,21 @@
 import fields
 import icons { Icon }
 import extra/data_table
+import widgets/toasts
 import ../world/record { Record, Row }
 import ./figures { Measure, Outcome }
 import ./plot { Plot }
 import ./state
+
+action copy_record(record: Record) {
+  skip if running
+
+  if await Clipboard.write(figures.for_spreadsheet(record)) {
+    toasts.show("Copied. Paste it into a spreadsheet.")
+  } else {
+    toasts.show("This browser wouldn't copy the record.", kind: :error)
+  }
+}
 
 pub view RecordPanel(record: Record) {
   // The plot follows the newest night unless one is picked.
@@ -15,8 +26,11 @@ pub view RecordPanel(record: Record) {
   <section class="record" aria-label="The open record">
     <div class="row">
       <h2>"{figures.name_of(record)} " <small>{figures.status_of(record.status)}</small></h2>
+      <button class="small end" on.click={copy_record(record)}>
+        <Icon name={icons.clipboard_copy}/>"Copy"
+      </button>
       <button
-        class="icon ghost small end"
+        class="icon ghost small"
         aria-label="Close the record"
         on.click={state.open_record(none)}
       >
