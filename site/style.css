@@ -114,6 +114,7 @@ h2 { margin: 0; font-size: 1.2rem; font-weight: 500; }
 .trail-unguided { --ink: #8f94ab }
 .trail-misled { --ink: #ff5f79 }
 .trail-followed { --ink: white }
+.legend .trail-twin::before { background: repeating-linear-gradient(to right, #c2c2be 0 4px, transparent 0 7px); box-shadow: none; }
 
 .lessons, .experiment { display: grid; grid-template-columns: 1fr 1fr; gap: 0.4rem; padding-top: 0.8rem; border-top: 1px solid var(--line); }
 .lessons h2, .experiment > :not(button) { grid-column: 1 / -1; }
@@ -125,6 +126,7 @@ h2 { margin: 0; font-size: 1.2rem; font-weight: 500; }
 
 .caption { grid-area: stage; place-self: end center; z-index: 1; display: flex; align-items: center; gap: 0.5rem; max-width: min(38rem, 96%); margin-bottom: 0.6rem; }
 .caption.showing { padding: 0.55rem 0.5rem 0.55rem 1rem; border: 1px solid var(--line); border-radius: 0.6rem; background: #070c1ee6; }
+.caption.showing p:last-child { padding-right: 0.5rem; }
 .caption p { margin: 0; font: clamp(0.85rem, 1.3vw, 1.15rem)/1.3 var(--font-heading); color: #f1ecdf; }
 
 /* The open record is a strip under the map, whose height stays the same as it gains rows. */
@@ -175,7 +177,6 @@ h2 { margin: 0; font-size: 1.2rem; font-weight: 500; }
 main:has(.record) .right { gap: 0.55rem; padding-block: 0.8rem 0.4rem; }
 main:has(.record) .bird { gap: 0.55rem; }
 
-.toasts { --toasts-inset: 1rem 1rem auto auto; }
 .help { align-self: start; }
 .about { width: min(38rem, 94vw); max-width: none; background: #0b1226; }
 .panel .about p { margin: 0 0 0.7rem; color: #d3daee; }

@@ -94,6 +94,46 @@ test "misled birds leave red trails, and the followed one has a ring and a white
   expect color_of(tab, followed.was_at + vec2(30, 0)).g < 80
 }
 
+// The false sunset takes the real fan well away to the west.
+test "twins are gray rings at the ends of dashed trails, which go when their experiment is ended" {
+  set_time_limit(12m)
+  tab = open_world(height: 900)
+  tab.click("Weather")
+  tab.press("e")
+  wait(100ms)  // The record moves the map, whose land has to be drawn again.
+  tab.set_gpu_drawing(false)
+  wait(1s)
+  tab.type("Slide the sunset", "90")
+  tab.press("p")
+  wait(16s)
+  tab.press("p")
+  skip(tab, 0s)
+  (desert, gulf) = (map_color(tab, 680.0, 840.0), map_color(tab, 1040.0, 850.0))
+  expect desert.r > gulf.r + 5
+
+  var honest = world_after(2)
+  honest.weather.set_changeable(false)
+  while honest.tick < 1561 { honest.step(Tricks {}) }
+  leader = honest.members_of(7).max_by(one => one.at().y) else panic("there are twins")
+  outermost = honest.members_of(7).max_by(one => one.at().x) else panic("there are twins")
+  path = honest.trails.sheets
+    .flat_map(sheet => sheet.strokes)
+    .filter(stroke => stroke.bird == u32.wrap(outermost.id) and stroke.to.y > 240)
+    .flat_map(stroke => [stroke.from, stroke.from.mix(stroke.to, 0.5)])
+  places = [leader.was_at + vec2(0, 6), leader.was_at + vec2(0, 150)] + path
+  haunted = places.map(at => color_of(tab, at))
+
+  tab.set_gpu_drawing(false)
+  tab.click("End experiment")
+  skip(tab, 0s)
+  changes = List.filled_by(places.size, k => difference(haunted[k], color_of(tab, places[k])))
+  expect changes[0] > 100 and is_gray(haunted[0]) and changes[1] == 0
+
+  along = changes[2..].sorted()
+  expect along.size > 15 and along[along.size * 3 / 4] > 2 * along[along.size / 4]
+  expect along[along.size * 3 / 4] > 60
+}
+
 test "the sunset glows on the sea from the side that it's slid to" {
   set_time_limit(12m)
   tab = open_world()

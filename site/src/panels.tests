@@ -148,8 +148,10 @@ test "a stop's name is written where the stop is" {
 }
 
 test "the legend names each color of trail" {
-  expect open_panels().texts(css(".legend li"))
-    == ["by the stars", "by the field", "by both", "by no compass", "misled", "the followed bird"]
+  expect open_panels().texts(css(".legend li")) == [
+    "by the stars", "by the field", "by both", "by no compass", "misled", "the followed bird",
+    "a twin",
+  ]
 }
 
 test "a lesson plays its trick, tells its story, and leaves the world as it found it" {

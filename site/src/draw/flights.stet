@@ -23,11 +23,7 @@ pub fn draw_trails(
   pass.draw_quads(
     strokes,
     :add,
-    stroke => {
-      across = (stroke.to - stroke.from) / 2
-      down = across.normalize_or_zero().perpendicular() * half_width
-      Quad { center: stroke.from + across, across, down }
-    },
+    stroke => quad_of(stroke, half_width),
     (fragment, stroke) => {
       age = max(time - stroke.time + (1 - fragment.uv.x) * trails.ticks_per_stroke, 0)
       profile = smoothstep(0.5, 0, abs(fragment.uv.y - 0.5))
@@ -38,6 +34,12 @@ pub fn draw_trails(
       inks.of(stroke.steering).with_alpha(profile * brightness(age) * 1.5 / half_width)
     },
   )
+}
+
+pub fn quad_of(stroke: Stroke, half_width: F32) -> Quad {
+  across = (stroke.to - stroke.from) / 2
+  down = across.normalize_or_zero().perpendicular() * half_width
+  Quad { center: stroke.from + across, across, down }
 }
 
 // A trail has a bright head, then glows for about a night, and lingers faintly for days.

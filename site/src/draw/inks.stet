@@ -17,6 +17,9 @@ pub table of_cue(cue: Cue) -> Rgb {
 pub const unguided = rgb(0.24, 0.27, 0.4)
 pub const misled = rgb(1.6, 0.1, 0.22)
 
+// Twins are drawn over one another and not added up, so a crowd of them is no brighter than this.
+pub const twin = rgb(0.27, 0.27, 0.26)
+
 // A small lead in trust is stretched into a clear difference in color.
 pub fn of(steering: Steering) -> Rgb {
   guided = field.mix(stars, smoothstep(0.3, 0.64, steering.stars))

@@ -8,9 +8,11 @@ import ../world/migration { Migration }
 import ../world/report { Report }
 import ../world/trails { Stroke, Trails }
 import ../world/tricks { Tricks }
+import ../world/twins { Twins }
 import ./chart
 import ./endings
 import ./flights
+import ./ghosts
 import ./glow
 import ./layout { Layout }
 import ./light { Light }
@@ -20,10 +22,18 @@ import ./veils
 type Survey { camera: Camera2d, texture: Texture }
 
 // What one frame shows. `time` is in ticks, and is a little past the world's own.
-pub data Subject { world: read Migration, tricks: Tricks, followed: Report?, time: F32 }
+pub data Subject {
+  world: read Migration,
+  twins: read Twins?,
+  tricks: Tricks,
+  followed: Report?,
+  time: F32,
+}
 
-// `trails` has each day's strokes.
-pub type Painter { survey: Survey? = none, trails: Map<Int, gpu.Buffer<Stroke>> = Map() }
+// Each day's strokes.
+type Sent = Map<Int, gpu.Buffer<Stroke>>
+
+pub type Painter { survey: Survey? = none, trails: Sent = Map(), twins_trails: Sent = Map() }
 
 pub fn Painter.new() -> Painter { Painter {} }
 
@@ -34,11 +44,18 @@ pub fn Painter.draw(edit self, canvas: HTMLCanvasElement, layout: Layout, subjec
   light = Light.at(subject.time, subject.tricks)
   placed = subject.tricks.magnet
 
-  @send_trails(subject.world.trails)
+  send_trails(edit @trails, subject.world.trails)
+  if subject.twins is some(twins) {
+    send_trails(edit @twins_trails, twins.trails)
+  } else {
+    @twins_trails.clear()
+  }
+
   ground = @ground(camera, frame)
   veil = veils.render(edit frame, camera, subject.world.weather.patches, light)
   lights = frame.render_to_texture(frame.width, frame.height, transparent, (edit pass) => {
     pass.camera = camera
+    if subject.twins is some(twins) { @draw_ghosts(edit pass, twins, subject.time, pixel_miles) }
     @draw_lights(edit pass, subject, pixel_miles)
   })
 
@@ -53,6 +70,13 @@ pub fn Painter.draw(edit self, canvas: HTMLCanvasElement, layout: Layout, subjec
       glow.develop(below + lights.sample(pixel.uv).rgb() + halo.sample(pixel.uv).rgb() * 0.45)
     })
   })
+}
+
+// These go under the real birds. A trail's tip is shorter than a dash, so it's left out.
+fn Painter.draw_ghosts(self, edit pass: RenderPass, twins: Twins, time: F32, pixel: F32) {
+  for _, strokes in @twins_trails { ghosts.draw_trails(edit pass, strokes, time, pixel) }
+  places = twins.travelers().map(one => one.seen_at(time - F32(twins.world.tick)))
+  ghosts.draw_twins(edit pass, gpu.Buffer.of(places), pixel)
 }
 
 fn Painter.draw_lights(self, edit pass: RenderPass, subject: Subject, pixel: F32) {
@@ -71,11 +95,11 @@ fn Painter.draw_lights(self, edit pass: RenderPass, subject: Subject, pixel: F32
   }
 }
 
-fn Painter.send_trails(edit self, record: Trails) {
-  @trails.retain((day, _) => record.sheets.any(sheet => sheet.day == day))
+fn send_trails(edit sent: Sent, record: Trails) {
+  sent.retain((day, _) => record.sheets.any(sheet => sheet.day == day))
   for sheet in record.sheets {
-    if @trails.get(sheet.day)?.size != sheet.strokes.size {
-      @trails[sheet.day] = gpu.Buffer.of(sheet.strokes)
+    if sent.get(sheet.day)?.size != sheet.strokes.size {
+      sent[sheet.day] = gpu.Buffer.of(sheet.strokes)
     }
   }
 }

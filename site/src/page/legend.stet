@@ -6,6 +6,7 @@ table Trail | meaning: Str {
   unguided  | "by no compass"
   misled    | "misled"
   followed  | "the followed bird"
+  twin      | "a twin"
 }
 
 pub view Legend() {

@@ -33,6 +33,7 @@ task animate {
     graphics.resize_to_display(target)
     subject = Subject {
       world: state.world,
+      twins: state.notebook.latest?.twins,
       tricks: state.tricks,
       followed: state.report,
       time: state.time(),
