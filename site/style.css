@@ -121,12 +121,14 @@ h2 { margin: 0; font-size: 1.2rem; font-weight: 500; }
 .lessons button, .experiment button { border: 1px solid var(--line); }
 .panel .lessons button[aria-pressed="true"] { background: #2b3a73; color: white; }
 
-.notebook { display: flex; align-items: center; gap: 0.6rem; font-weight: 400; }
-.notebook select { flex: 1; min-width: 0; height: 1.9rem; min-height: 0; padding-block: 0; font-size: 0.8rem; border-color: var(--line); background-color: #0b1226; }
+.experiment .notebook { grid-column: 1 / -1; width: 100%; }
+.records { --popover: #0b1226; background: #0b1226; }
+.panel .records button { border: 0; }
+.panel .records button:focus { background: #2b3a73; }
 
 .caption { grid-area: stage; place-self: end center; z-index: 1; display: flex; align-items: center; gap: 0.5rem; max-width: min(38rem, 96%); margin-bottom: 0.6rem; }
 .caption.showing { padding: 0.55rem 0.5rem 0.55rem 1rem; border: 1px solid var(--line); border-radius: 0.6rem; background: #070c1ee6; }
-.caption.showing p:last-child { padding-right: 0.5rem; }
+.caption.showing:not(:has(button)) { padding-right: 1rem; pointer-events: none; }
 .caption p { margin: 0; font: clamp(0.85rem, 1.3vw, 1.15rem)/1.3 var(--font-heading); color: #f1ecdf; }
 
 /* The open record is a strip under the map, whose height stays the same as it gains rows. */
@@ -181,6 +183,7 @@ main:has(.record) .bird { gap: 0.55rem; }
 .about { width: min(38rem, 94vw); max-width: none; background: #0b1226; }
 .panel .about p { margin: 0 0 0.7rem; color: #d3daee; }
 .about .row { margin-bottom: 0.7rem; }
+.about h3 { margin: 1rem 0 0.5rem; font-size: 1.05rem; font-weight: 500; }
 .about b { font-weight: 500; color: var(--ink); }
 
 /* A narrower window has both panels in one column, with the clock near the top. */

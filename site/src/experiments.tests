@@ -1,6 +1,6 @@
 // Experiments, as the viewer runs and reads them.
 import shading { vec2 }
-import test_tabs { BrowserTab, becomes_true, css, role, wait }
+import test_tabs { BrowserTab, becomes_true, css, open_blank_tab, role, wait }
 import ./helpers { drag, open_panels, world_after }
 import ./page/lessons { Lesson }
 import ./world/tricks { Magnet, Tricks }
@@ -379,7 +379,18 @@ test "the longest record fits a phone, and at 1440 by 900 it's in view with the 
 
 // ## The notebook
 
-fn notebook_of(tab: BrowserTab) -> List<Text> { tab.texts(css(".notebook option")) }
+fn notebook_of(tab: BrowserTab) -> List<Text> {
+  if tab.is_visible("The notebook is empty") { return [] }
+  tab.press_in(css(".notebook"), "enter")
+  entries = tab.texts(css(".records button"))
+  tab.press("escape")
+  entries
+}
+
+fn open_record(tab: BrowserTab, entry: Str) {
+  tab.click(css(".notebook"))
+  tab.click(entry)
+}
 
 // The cells of the open record's copy.
 fn copy_of(tab: BrowserTab) -> List<List<Text>> {
@@ -397,7 +408,7 @@ test "a lesson stops an experiment, whose record is kept as it was, and runs its
   run_to_row(tab, 2)
   (rows, outcomes) = (rows_of(tab), tab.texts(css(".outcomes tr")))
   tab.click("A false sunset")
-  expect notebook_of(tab) == ["Open a record", "Day 8 at Tern Head, stopped early"]
+  expect notebook_of(tab) == ["Day 8 at Tern Head, stopped early"]
 
   wait(3s)
   expect title_of(tab) == "Day 10 at Far Spruce running" and twins_outcomes(tab)[0] == "80"
@@ -412,7 +423,7 @@ test "a lesson stops an experiment, whose record is kept as it was, and runs its
   run_to_row(tab, 4)
   expect notebook_of(tab) == ["Day 10 at Far Spruce, running", "Day 8 at Tern Head, stopped early"]
 
-  tab.type("Notebook", "Day 8 at Tern Head, stopped early")
+  open_record(tab, "Day 8 at Tern Head, stopped early")
   wait(5s)
   expect title_of(tab) == "Day 8 at Tern Head stopped early"
   expect rows.size == 2 and rows_of(tab) == rows and tab.texts(css(".outcomes tr")) == outcomes
@@ -435,7 +446,7 @@ test "a record with no row is dropped, and the notebook has the last eight until
   set_time_limit(5m)
   tab = set_up()
   tab.click("End experiment")
-  expect notebook_of(tab) == ["No records yet"] and tab.count(css(".record")) == 0
+  expect notebook_of(tab).is_empty() and tab.count(css(".record")) == 0
 
   for _ in 0..9 {
     tab.click("New experiment")
@@ -451,10 +462,74 @@ test "a record with no row is dropped, and the notebook has the last eight until
   expect tab.count(css(".record")) == 0
 
   for name in names {
-    tab.type("Notebook", "{name}, stopped early")
+    open_record(tab, "{name}, stopped early")
     expect title_of(tab) == "{name} stopped early" and rows_of(tab).size == 1
   }
 
   tab.reload()
-  expect notebook_of(tab) == ["No records yet"]
+  expect notebook_of(tab).is_empty()
+}
+
+// ## With no mouse
+
+fn tab_to(tab: BrowserTab, target: Str) {
+  for _ in 0..40 {
+    if tab.is_focused(target) { return }
+    tab.press("tab")
+  }
+
+  panic("Tab doesn't reach {target}")
+}
+
+test "an experiment can be set up, read, copied and ended with only a keyboard" {
+  set_time_limit(3m)
+  tab = open_panels()
+  tab.set_frame_rate(4)
+  tab.press("e")
+  wait_for_pause(tab)
+  tab_to(tab, "One dusk only")
+  tab.press("space")
+  for key in ["m", "f"] { tab.press(key) }
+  wait(9s)
+  expect rows_of(tab)[1].tricks == ["magnet +120° at Tern Head", "magnet +120° at Tern Head"]
+
+  for control in ["Copy", "Plot night 1", "End experiment", "Close the record"] {
+    tab_to(tab, control)
+    tab.press("enter")
+    if control == "Plot night 1" { expect_plot_of(tab, 1) }
+  }
+
+  expect tab.copied() is not none and tab.count(css(".record")) == 0
+  tab_to(tab, css(".notebook"))
+  for key in ["enter", "down", "enter"] { tab.press(key) }
+  expect title_of(tab) == "Day 8 at Tern Head stopped early"
+
+  // The page's own keys still work from there.
+  tab.press("e")
+  expect title_of(tab) == "Day 10 at Far Spruce running"
+}
+
+test "an experiment can be set up, read, copied and ended by touch on a phone" {
+  set_time_limit(3m)
+  tab = open_blank_tab()
+  tab.add_touch_screen()
+  tab.resize(360, 640)
+  tab.set_frame_rate(4)
+  tab.visit("/")
+  tab.tap("New experiment")
+  wait_for_pause(tab)
+
+  side = tab.bounding_box(css("#map")).width
+  tab.finger_down(css("#map"), side * 900.0 / 1500.0, side * 170.0 / 1500.0)
+  tab.finger_up()
+  tab.tap(role(:button, "Fast forward"))
+  wait(9s)
+  for control in ["Plot night 1", "Copy", "End experiment"] {
+    tab.tap(control)
+    wait(1s)  // A quicker tap on the same spot would be ignored, as half of a double one.
+  }
+
+  expect rows_of(tab)[0].tricks == ["magnet +120° at Tern Head", "none"]
+  expect title_of(tab) == "Day 8 at Tern Head stopped early" and tab.copied() is not none
+  expect_plot_of(tab, 1)
 }

@@ -432,6 +432,8 @@ test "the help opens and closes" {
   tab = open_panels()
   tab.click("How it works")
   expect tab.has_text(role(:dialog), "Each mile costs one unit of fat")
+  expect tab.has_text(role(:dialog), "Each of the flock's 80 birds has a twin")
+  expect tab.has_text(css(".shortcuts"), "New experiment")
   tab.click("Close")
   expect tab.count(role(:dialog)) == 0
 }

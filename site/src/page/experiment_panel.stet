@@ -1,4 +1,6 @@
 // The controls that start and end an experiment, and the notebook of their records.
+import icons { Icon }
+import widgets/menus
 import ./figures
 import ./state
 
@@ -25,23 +27,19 @@ pub view ExperimentPanel() {
   </section>
 }
 
+// It's a menu, since a select would keep the page's keys to itself while it had the focus.
 view RecordPicker() {
   live records = state.notebook.records().reversed()
-  live chosen = @records.first_where(record => record.day == state.shown_record?.day)?.day
 
-  <label class="notebook">
-    <span>"Notebook"</span>
-    <select disabled={@records.is_empty()} value={@chosen} on.change={state.open_record(value)}>
-      if @chosen is none {
-        <option value="">
-          if @records.is_empty() { "No records yet" } else { "Open a record" }
-        </option>
-      }
-      for record in @records key record.day {
-        <option value="{record.day}">
-          "{figures.name_of(record)}, {figures.status_of(record.status)}"
-        </option>
-      }
-    </select>
-  </label>
+  <menus.Menu class="small notebook" popup_label="Notebook" popup_class="records" disabled={@records.is_empty()}>
+    view label() {
+      <Icon name={icons.notebook_text}/>
+      if @records.is_empty() { "The notebook is empty" } else { "Notebook: {@records.size.with_noun("record", "records")}" }
+    }
+    for record in @records key record.day {
+      <menus.RadioItem checked={record.day == state.shown_record?.day} on.click={state.open_record(record.day)}>
+        "{figures.name_of(record)}, {figures.status_of(record.status)}"
+      </menus.RadioItem>
+    }
+  </menus.Menu>
 }

@@ -45,6 +45,7 @@ pub view Help() {
         </button>
       </div>
       <Explanation/>
+      <Experiments/>
       <p>
         "To use a tool by keyboard, Tab to the map. The arrow keys move a cross, in small steps with Shift, and Enter uses the tool there."
       </p>
@@ -75,5 +76,24 @@ view Explanation() {
   </p>
   <p>
     "The magnet is a real experiment. In 2004, Cochran, Mouritsen and Wikelski reported that thrushes held in a turned field at sunset flew the wrong way all night, and were back on course on later nights. The rest is a toy."
+  </p>
+}
+
+view Experiments() {
+  <h3>"Run a controlled experiment"</h3>
+  <p>
+    "“New experiment” pauses on the next morning's flock. Set your tricks, paint any weather, and press Play. “One dusk only” removes the tricks at that flock's first nightfall. Each lesson runs an experiment too, without the pause or that switch."
+  </p>
+  <p>
+    "Each of the flock's 80 birds has a twin: the same bird in the same weather, in a world with no trick from that morning on. Twins are the pale rings with dashed trails. No real bird hears them, and they can't be followed."
+  </p>
+  <p>
+    "Each midnight adds a row to the record. The fliers' headings are added up as arrows of one length. Their mean is the way that the sum points, from true south with west as plus. Their agreement is its length over their number: 100% if they all fly one way, and under 10% too little to have a mean. The bend is the turn from the twins' mean to the birds', with clockwise as plus, so it's what your tricks did."
+  </p>
+  <p>
+    "The plot has a dot for each flier's heading, and an arrow for each mean, which reaches the rim at 100%. It shows the newest night. Press a night's number to hold it there, and again to let go."
+  </p>
+  <p>
+    "An experiment is finished when all 160 journeys have ended, and the miles and days are the means of those that arrived. “End experiment”, a new one or a lesson stops it early. The notebook keeps the newest eight records until the page is reloaded, and “Copy” copies the open one for a spreadsheet."
   </p>
 }
