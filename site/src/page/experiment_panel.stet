@@ -31,13 +31,25 @@ pub view ExperimentPanel() {
 view RecordPicker() {
   live records = state.notebook.records().reversed()
 
-  <menus.Menu class="small notebook" popup_label="Notebook" popup_class="records" disabled={@records.is_empty()}>
+  <menus.Menu
+    class="small notebook"
+    popup_label="Notebook"
+    popup_class="records"
+    disabled={@records.is_empty()}
+  >
     view label() {
       <Icon name={icons.notebook_text}/>
-      if @records.is_empty() { "The notebook is empty" } else { "Notebook: {@records.size.with_noun("record", "records")}" }
+      if @records.is_empty() {
+        "The notebook is empty"
+      } else {
+        "Notebook: {@records.size.with_noun("record", "records")}"
+      }
     }
     for record in @records key record.day {
-      <menus.RadioItem checked={record.day == state.shown_record?.day} on.click={state.open_record(record.day)}>
+      <menus.RadioItem
+        checked={record.day == state.shown_record?.day}
+        on.click={state.open_record(record.day)}
+      >
         "{figures.name_of(record)}, {figures.status_of(record.status)}"
       </menus.RadioItem>
     }

@@ -6,6 +6,7 @@ import ./record { Record, Row }
 import ./trails
 import ./tricks { Tricks }
 import ./twins { Twins }
+import ./weather
 
 // There are no `twins` before the morning. `at_dusk` is the tricks in the latest tick of dusk.
 pub type Experiment {
@@ -26,9 +27,38 @@ pub fn Experiment.is_running(self) -> Bool { @record.status == :running }
 
 // Takes the real world through one tick, and the twins' world with it.
 pub fn Experiment.step(edit self, edit world: Migration, tricks: Tricks) {
+  claim if migration.after_step(old world, tricks) is some(unwatched) {
+    identical(world, unwatched)
+  }
+
+  claim weather.after_step(old world.weather, old world.tick) is some(drifted)
+    and identical(world.weather, drifted)
+
+  // A row is added at each midnight of the flock's life, and stays as it was written.
+  claim @record.day == old @record.day
+  claim every k, row in old @record.rows { identical(@record.rows[k], row) }
+  claim @record.rows.size - old @record.rows.size
+    == if old @is_running() and @twins is not none and world.tick.floor_mod(200) == 125 {
+      1
+    } else {
+      0
+    }
+
+  claim if not old @is_running() { identical(@record, old @record) }
+
+  // It's finished just when no bird of the flock and no twin is left.
+  claim if old @is_running() and @twins is some(control) {
+    (@record.status == :finished)
+      == (has_none(world, @record.day) and has_none(control.world, @record.day))
+  }
+
   @step_twins(world)
   world.step(tricks)
   @observe(world, tricks)
+}
+
+spec fn has_none(world: Migration, flock: Int) -> Bool {
+  every one in world.travelers { one.flock != flock }
 }
 
 fn Experiment.step_twins(edit self, world: Migration) {

@@ -35,6 +35,10 @@ pub fn Migration.step(edit self, tricks: Tricks) {
   claim @tick == old @tick + 1
   claim every one in @travelers { one.sensed_fairly(@weather, old @tick) }
 
+  // No trick and no bird changes the weather.
+  claim weather.after_step(old @weather, old @tick) is some(drifted)
+    and identical(@weather, drifted)
+
   // Whatever the tricks, each bird but a fledgling carries on from where it was.
   claim every one in @travelers {
     one.id >= old @tally.fledged
@@ -60,6 +64,12 @@ pub fn Migration.step(edit self, tricks: Tricks) {
   if not finished.is_empty() { @travelers.retain(traveler => not finished.has(traveler.id)) }
   @tick += 1
   if @tick % trails.ticks_per_stroke == 0 { @extend_trails() }
+}
+
+pub fn after_step(before: Migration, tricks: Tricks) -> Migration? {
+  var after = before
+  after.step(tricks)
+  after
 }
 
 // Every bird hears the calls as they were before any of them moved, so their order doesn't matter.
@@ -96,7 +106,7 @@ pub fn Migration.nearest_to_nest(self, flock: Int) -> Traveler? {
 pub fn nest_on(day: Int) -> Vec2 { stops.nesting_grounds[day % stops.nesting_grounds.size].at }
 
 fn Migration.begin_day(edit self) {
-  claim @tick == old @tick
+  claim @tick == old @tick and identical(@weather, old @weather)
   claim every k, one in @travelers {
     if k < old @travelers.size {
       identical(one, (old @travelers)[k])

@@ -9,12 +9,16 @@ const records_kept = 8
 // `latest` is running, or has finished by itself. `past` has the records before its own, oldest
 // first.
 pub type Notebook { pub readonly latest: Experiment? = none, past: List<Record> = [] }
+  claim @past.size <= 8
+  claim every record in @past { record.status != :running and not record.rows.is_empty() }
 
 pub fn Notebook.new() -> Notebook { Notebook {} }
 
 // Oldest first. A record is left out until it has a row, so one that's dropped costs no other its
 // place.
 pub fn Notebook.records(self) -> List<Record> {
+  claim result.size <= 8 and every record in result { not record.rows.is_empty() }
+
   if @latest is some(experiment) { with_newest(@past, experiment.record) } else { @past }
 }
 
@@ -29,6 +33,16 @@ pub fn Notebook.begin_experiment(edit self, now: Int) {
 }
 
 pub fn Notebook.end_experiment(edit self) {
+  claim @latest is none
+
+  // Ending an experiment loses no record that was showing, and changes only the mark on its own.
+  spec shown = (old self).records()
+  claim @records().size == shown.size
+  claim every k, record in @records() {
+    was = shown[k]
+    identical(record, if was.status == :running { Record { ..was, status: :stopped } } else { was })
+  }
+
   var record = (@latest.take() else return).record
   if record.status == :running { record.status = :stopped }
   @past = with_newest(@past, record)
@@ -36,6 +50,13 @@ pub fn Notebook.end_experiment(edit self) {
 
 // Takes the world through one tick, and any experiment with it.
 pub fn Notebook.step(edit self, edit world: Migration, tricks: Tricks) {
+  // Twins and records change nothing for any real bird.
+  claim if migration.after_step(old world, tricks) is some(unwatched) {
+    identical(world, unwatched)
+  }
+
+  claim identical(@past, old @past)
+
   if edit @latest is some(experiment) {
     experiment.step(edit world, tricks)
   } else {

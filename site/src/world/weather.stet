@@ -56,6 +56,12 @@ pub fn Weather.step(edit self, tick: Int) {
   }
 }
 
+pub fn after_step(before: Weather, tick: Int) -> Weather? {
+  var after = before
+  after.step(tick)
+  after
+}
+
 fn natural_patch(kind: Kind, tick: Int) -> Patch {
   seed = tick *% 16 +% Int(kind) * 4
   Patch {
