@@ -1,5 +1,5 @@
 // One bird's day: it feeds, compares its compasses at dusk, flies through the night and lands at
-// dawn. `step` is the only way to change a Bird, so its claims cover a bird's whole life.
+// dawn. Only `step` and `eat_its_fill` change a Bird, so their claims cover a bird's whole life.
 import ./angle { Angle, degree, gap }
 import ./body { Body, Place, mile }
 import ./mind { Mind, Opinion, after_comparing }
@@ -114,6 +114,11 @@ pub fn Bird.step(edit self, around: Surroundings) {
   @landfall = around.landfall
   if @body.is_flying { @fly(around) } else { @rest(around) }
 }
+
+// All fat is gained at stops, so a bird in the air has to go without.
+pub fn Bird.would_eat(self) -> Bool { not @body.is_flying and @body.fat < body.most_fat }
+
+pub fn Bird.eat_its_fill(edit self) { @body.feed(body.most_fat) }
 
 spec fn turns_toward(was: Angle, now: Angle, way: Int) -> Bool {
   goal = angle.wrap(way)

@@ -40,12 +40,12 @@ pub fn Body.land(edit self) {
 }
 
 // A bird eats only on the ground, and only until it's full.
-pub fn Body.feed(edit self, offered: u8) {
+pub fn Body.feed(edit self, offered: Fat) {
   claim @fat == if @is_flying { Int(old @fat) } else { min(old @fat + offered, most_fat) }
   claim @at == old @at and @miles_flown == old @miles_flown and @is_flying == old @is_flying
 
   if @is_flying { return }
-  eaten = min(Int(offered), most_fat - @fat)
+  eaten = min(offered, most_fat - @fat)
   @fat += eaten
   @fat_gained += eaten
 }

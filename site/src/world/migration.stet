@@ -93,6 +93,18 @@ fn Migration.extend_trails(edit self) {
   @trails.add(@tick, strokes)
 }
 
+// One meal for a whole flock, between two ticks.
+pub fn Migration.feed(edit self, flock: Int) {
+  for edit traveler in @travelers {
+    if traveler.flock == flock { traveler.eat_its_fill() }
+  }
+}
+
+// How many birds would eat, if this flock were fed now.
+pub fn Migration.hungry_in(self, flock: Int) -> Int {
+  @travelers.count(one => one.flock == flock and one.bird.would_eat())
+}
+
 // The birds of one flock that are still on their way.
 pub fn Migration.members_of(self, flock: Int) -> List<Traveler> {
   @travelers.filter(one => one.flock == flock)

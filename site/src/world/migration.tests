@@ -396,3 +396,53 @@ test "each journey that ends is marked once, where it ended, and is counted unde
   tally = migration.tally
   expect counts.all(count => count > 0) and counts == [tally.arrived, tally.stayed, tally.drowned]
 }
+
+// ## Feeding
+
+test "a meal fills a flock's resting birds at any hour, and changes nothing else" {
+  var before = Migration(has_weather: true)
+  run_until(edit before, 3, each(1, 60, 84, 125, 185), tricks: Tricks { sunset: 60 })
+  for flock in 0..5 {
+    var after = copy before, eaters = 0
+    after.feed(flock)
+    expect after.travelers.size == before.travelers.size
+    for k, was in before.travelers {
+      now = after.travelers[k]
+      if was.flock != flock or was.is_flying() or was.bird.body.fat == 480 {
+        expect now == was
+        continue
+      }
+
+      eaters += 1
+      expect now.bird.body.fat == 480 and not now.is_flying()
+      expect now.bird.body.fat_gained == 480 + was.bird.body.miles_flown
+      expect (now.at(), now.bird.heading, now.bird.mind)
+        == (was.at(), was.bird.heading, was.bird.mind)
+    }
+
+    expect before.hungry_in(flock) == eaters and after.hungry_in(flock) == 0
+  }
+}
+
+test "a flock that's fed in the air gets nothing, then or when it lands" {
+  var fed = Migration()
+  run_until(edit fed, 0, midnight)
+  var unfed = copy fed
+  expect fed.hungry_in(0) == 0
+  fed.feed(0)
+  run_until(edit fed, 1, 60)
+  run_until(edit unfed, 1, 60)
+  expect fed == unfed
+}
+
+test "lean birds that are fed at night leave if the others are still leaving, and otherwise wait" {
+  (time, is_in_time) = each((109, true), (110, false))
+  var migration = Migration()
+  run_until(edit migration, 1, time)
+  lean = migration.hungry_in(0)
+  expect lean > 0
+  migration.feed(0)
+  run_until(edit migration, 1, midnight)
+  expect migration.members_of(0).count(one => not one.is_flying())
+    == if is_in_time { 0 } else { lean }
+}

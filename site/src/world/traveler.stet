@@ -154,6 +154,8 @@ pub fn Traveler.step(edit self, scene: Scene) -> Fate? {
   if clock.day_of(scene.tick) - @flock >= season_days { Fate.stayed } else { none }
 }
 
+pub fn Traveler.eat_its_fill(edit self) { @bird.eat_its_fill() }
+
 // The way that the bird has come since it was last asked, if it has moved.
 pub fn Traveler.next_stroke(edit self, tick: Int) -> Stroke? {
   if @trail_end == @was_at { return none }
