@@ -61,6 +61,13 @@ spec fn has_none(world: Migration, flock: Int) -> Bool {
   every one in world.travelers { one.flock != flock }
 }
 
+// A meal isn't a trick, so the twins' world gets it too. That goes for any flock's, since the twins
+// hear whichever birds it lets fly.
+pub fn Experiment.feed(edit self, edit world: Migration, flock: Int) {
+  world.feed(flock)
+  if @is_running() and edit @twins is some(control) { control.feed(flock) }
+}
+
 fn Experiment.step_twins(edit self, world: Migration) {
   if world.tick == @morning() { @twins = Twins(world) }
   if @is_running() and edit @twins is some(control) { control.step(world.weather) }

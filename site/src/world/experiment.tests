@@ -100,6 +100,31 @@ test "the real world goes just as it would with no experiment" {
   expect run(plan, 700).1 == unwatched
 }
 
+test "each world gets every meal, whichever flock it's for and whichever birds can eat it" {
+  set_time_limit(3m)
+  plan = Plan.all[each(0..Plan.all.size)]
+  var (experiment, world) = run(plan, 0)
+  var unwatched = copy world, honest = copy world, meals_that_differed = 0
+  while world.tick < hatching + 700 {
+    // These come at all hours, and the first is just before the twins' world is made.
+    if (world.tick - hatching) % 37 == 0 {
+      flock = world.tick % 5
+      if world.hungry_in(flock) != honest.hungry_in(flock) { meals_that_differed += 1 }
+      experiment.feed(edit world, flock)
+      unwatched.feed(flock)
+      honest.feed(flock)
+    }
+
+    tricks = plan.tricks(world.tick)
+    experiment.step(edit world, tricks)
+    unwatched.step(tricks)
+    honest.step(Tricks {})
+  }
+
+  expect world == unwatched and experiment.twins?.world == honest
+  expect world != run(plan, 700).1 and (meals_that_differed > 0) == (plan != :no_trick)
+}
+
 test "there are no twins until the flock hatches, and no row for the midnight before" {
   (waiting, begun) = (run(:no_trick, 0).0, run(:no_trick, 1).0)
   expect waiting.twins is none and waiting.record == Record { day }

@@ -63,3 +63,12 @@ pub fn Notebook.step(edit self, edit world: Migration, tricks: Tricks) {
     world.step(tricks)
   }
 }
+
+// Feeds one flock, in the world and in any experiment's copy of it.
+pub fn Notebook.feed(edit self, edit world: Migration, flock: Int) {
+  if edit @latest is some(experiment) {
+    experiment.feed(edit world, flock)
+  } else {
+    world.feed(flock)
+  }
+}

@@ -52,3 +52,14 @@ test "the ninth record pushes out the first, but not until it has a row" {
   bench.wait(1)
   expect bench.notebook.records().map(record => record.day) == [2, 3, 4, 5, 6, 7, 8, 10]
 }
+
+test "a flock is fed with no experiment, or with one that's waiting, running or finished" {
+  set_time_limit(3m)
+  var bench = Bench {}
+  if each(none, some(-190), some(210), some(15 * 200)) is some(age) { bench.begin(age) }
+  bench.wait(10)
+  (records, flock) = (bench.notebook.records(), bench.world.tick / 200)
+  expect bench.world.hungry_in(flock) > 0
+  bench.notebook.feed(edit bench.world, flock)
+  expect bench.world.hungry_in(flock) == 0 and bench.notebook.records() == records
+}

@@ -20,7 +20,7 @@ pub fn Twins.new(world: Migration) -> Twins {
   Twins { world, flock: clock.day_of(world.tick), first_id: world.tally.fledged }
 }
 
-// The weather is all that the twins' world ever gets from the real one.
+// In a tick, the weather is all that the twins' world gets from the real one.
 pub fn Twins.step(edit self, weather: Weather) {
   @world.weather = weather
   @world.step(Tricks {})
@@ -29,6 +29,9 @@ pub fn Twins.step(edit self, weather: Weather) {
   strokes = @world.trails.made_at(@world.tick).filter(stroke => stroke.bird -% first < flock_size)
   @trails.add(@world.tick, strokes)
 }
+
+// Which of them eat depends on them alone, since a trick may have changed which real birds do.
+pub fn Twins.feed(edit self, flock: Int) { @world.feed(flock) }
 
 // Those that are still on their way.
 pub fn Twins.travelers(self) -> List<Traveler> { @world.members_of(@flock) }
