@@ -96,7 +96,9 @@ h2 { margin: 0; font-size: 1.2rem; font-weight: 500; }
 .gauge span:nth-of-type(odd) { text-align: right; }
 .gauge .large { font-weight: 600; color: #ff8092; }
 .gauge.unsensed :is(strong, .bar) { opacity: 0.45; }
-.fat { --ink: #f1ecdf; }
+.fat { --ink: #f1ecdf; grid-template-columns: auto 1fr auto; }
+.fat button { justify-self: start; margin-left: 0.6rem; border: 1px solid var(--line); }
+.fat .bar + span { grid-column: span 2; }
 .bar { grid-column: 1 / -1; height: 4px; border-radius: 2px; background: var(--line); }
 .bar div { height: 100%; border-radius: inherit; background: var(--ink); }
 

@@ -1,30 +1,13 @@
 // Experiments, as the viewer runs and reads them.
 import shading { vec2 }
-import test_tabs { BrowserTab, becomes_true, css, open_blank_tab, role, wait }
-import ./helpers { drag, open_panels, world_after }
+import test_tabs { BrowserTab, css, open_blank_tab, role, wait }
+import ./helpers {
+  caption_of, clock_of, drag, is_paused, open_panels, set_up, tab_to, wait_for_pause, world_after,
+}
 import ./page/lessons { Lesson }
 import ./world/tricks { Magnet, Tricks }
 
 with test_tabs
-
-fn is_paused(tab: BrowserTab) -> Bool {
-  tab.attribute(role(:button, "Pause"), "aria-pressed") == "true"
-}
-
-fn clock_of(tab: BrowserTab) -> Text { tab.texts(css(".clock h2")).join("") }
-
-fn caption_of(tab: BrowserTab) -> Text { tab.texts(css(".caption p")).join("") }
-
-fn wait_for_pause(tab: BrowserTab) { expect becomes_true(5s, () => is_paused(tab)) }
-
-// A newly opened page with the weather off, where an experiment is waiting to be set up.
-fn set_up() -> BrowserTab {
-  tab = open_panels()
-  tab.click("Weather")
-  tab.click("New experiment")
-  wait_for_pause(tab)
-  tab
-}
 
 test "a new experiment removes the tricks, hurries to morning, and pauses on the new flock" {
   set_time_limit(3m)
@@ -233,6 +216,22 @@ test "a dusk on the magnet costs miles and days, kept sunsets cost all, and the 
   expect twins_outcomes(sunset) == twins and bent.size > rows.size
   for k, row in bent {
     expect row.twins == (rows.get(k)?.twins else ["0", "–", "–"])
+  }
+}
+
+test "a meal keeps all 80 birds flying for two nights, and their twins, and no record names it" {
+  set_time_limit(3m)
+  is_fed = each(true, false)
+  tab = set_up()
+  tab.click("Play")
+  wait(22900ms)
+  if is_fed { tab.press("g") }
+  run_to_row(tab, 3)
+  rows = rows_of(tab)
+  expect rows.map(row => row.birds[0])
+    == if is_fed { ["80", "80", "80"] } else { ["80", "71", "76"] }
+  for row in rows {
+    expect row.twins == row.birds and row.tricks == ["none", "none"]
   }
 }
 
@@ -471,15 +470,6 @@ test "a record with no row is dropped, and the notebook has the last eight until
 }
 
 // ## With no mouse
-
-fn tab_to(tab: BrowserTab, target: Str) {
-  for _ in 0..40 {
-    if tab.is_focused(target) { return }
-    tab.press("tab")
-  }
-
-  panic("Tab doesn't reach {target}")
-}
 
 test "an experiment can be set up, read, copied and ended with only a keyboard" {
   set_time_limit(3m)

@@ -1,5 +1,5 @@
 import shading { Vec2 }
-import test_tabs { BrowserTab, css, open_blank_tab, wait }
+import test_tabs { BrowserTab, becomes_true, css, open_blank_tab, role, wait }
 import ./draw/dial
 import ./page/state
 import ./world/migration { Migration }
@@ -44,4 +44,32 @@ pub fn drag(tab: BrowserTab, from: Vec2, to: Vec2) {
 pub fn dial_pixel(tab: BrowserTab, at: Vec2) -> (F64, F64) {
   half = tab.bounding_box(css("#dial")).width / 2.0
   (half + F64(at.x / dial.radius) * half, half + F64(at.y / dial.radius) * half)
+}
+
+pub fn is_paused(tab: BrowserTab) -> Bool {
+  tab.attribute(role(:button, "Pause"), "aria-pressed") == "true"
+}
+
+pub fn clock_of(tab: BrowserTab) -> Text { tab.texts(css(".clock h2")).join("") }
+
+pub fn caption_of(tab: BrowserTab) -> Text { tab.texts(css(".caption p")).join("") }
+
+pub fn wait_for_pause(tab: BrowserTab) { expect becomes_true(5s, () => is_paused(tab)) }
+
+// A newly opened page with the weather off, where an experiment is waiting to be set up.
+pub fn set_up() -> BrowserTab {
+  tab = open_panels()
+  tab.click("Weather")
+  tab.click("New experiment")
+  wait_for_pause(tab)
+  tab
+}
+
+pub fn tab_to(tab: BrowserTab, target: Str) {
+  for _ in 0..40 {
+    if tab.is_focused(target) { return }
+    tab.press("tab")
+  }
+
+  panic("Tab doesn't reach {target}")
 }

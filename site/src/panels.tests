@@ -433,7 +433,9 @@ test "the help opens and closes" {
   tab.click("How it works")
   expect tab.has_text(role(:dialog), "Each mile costs one unit of fat")
   expect tab.has_text(role(:dialog), "Each of the flock's 80 birds has a twin")
+  expect tab.has_text(role(:dialog), "“Feed the flock” is one meal")
   expect tab.has_text(css(".shortcuts"), "New experiment")
+  expect tab.texts(css(".shortcuts"))[0].contains("Feed the flock G")
   tab.click("Close")
   expect tab.count(role(:dialog)) == 0
 }

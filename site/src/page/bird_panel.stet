@@ -4,6 +4,7 @@ import ../rules/body { Body, most_fat }
 import ../rules/mind
 import ../rules/senses { Cue }
 import ../world/report { Report }
+import ./state
 import ./story
 import ./words
 
@@ -43,6 +44,9 @@ view CompassGauge(report: Report, cue: Cue) {
 view FatGauge(body: Body) {
   <div class="gauge fat">
     <strong>"Fat"</strong>
+    <button class="small" disabled={not state.can_feed} on.click={state.feed_flock()}>
+      "Feed the flock"
+    </button>
     <span>{body.fat.with_noun("unit", "units")}</span>
     <Bar percent={body.fat * 100 / most_fat}/>
     <span>"{body.fat_gained.with_commas()} gained"</span>

@@ -4,12 +4,13 @@ import widgets/dialog { Dialog }
 import widgets/shortcuts { Command }
 import ./state
 
-type Order = pause | hurry | magnet | next_flock | remove_tricks | experiment | help
+type Order = pause | hurry | magnet | next_flock | feed | remove_tricks | experiment | help
 
 const commands: List<Command<Order>> = [
   Command { id: :pause, label: "Pause or play", keys: "p" },
   Command { id: :hurry, label: "Fast forward or play", keys: "f" },
   Command { id: :next_flock, label: "Follow a bird in another flock", keys: "n" },
+  Command { id: :feed, label: "Feed the flock", keys: "g" },
   Command { id: :magnet, label: "Put the magnet under the followed bird", keys: "m" },
   Command { id: :remove_tricks, label: "Remove the tricks", keys: "r" },
   Command { id: :experiment, label: "New experiment", keys: "e" },
@@ -25,6 +26,7 @@ pub fn press(key: KeyEvent) {
     :pause => state.set_pace(if state.pace == :paused { :normal } else { :paused })
     :hurry => state.set_pace(if state.pace == :fast { :normal } else { :fast })
     :next_flock => state.follow_next_flock()
+    :feed => state.feed_flock()
     :magnet => if state.report is some(report) { state.move_magnet(report.traveler.at()) }
     :remove_tricks => state.remove_tricks()
     :experiment => state.begin_experiment()
@@ -73,6 +75,9 @@ view Explanation() {
   </p>
   <p>
     "Each mile costs one unit of fat, which can only be gained on the ground. A bird has arrived once it lands south of the dashed line, and one that runs out of fat over the sea is lost."
+  </p>
+  <p>
+    "A lean bird sits the night out. “Feed the flock” is one meal for the followed bird's flock, however far it has scattered. Those on the ground eat until they're full, at 480 units, and still wait for nightfall to leave. It isn't a trick, so an experiment's twins get the meal too."
   </p>
   <p>
     "The magnet is a real experiment. In 2004, Cochran, Mouritsen and Wikelski reported that thrushes held in a turned field at sunset flew the wrong way all night, and were back on course on later nights. The rest is a toy."

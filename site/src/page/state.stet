@@ -1,5 +1,6 @@
 // The world that the page shows, and everything that the viewer can do to it.
 import shading { Vec2, vec2 }
+import widgets/toasts
 import ../world/clock
 import ../world/migration { Migration }
 import ../world/notebook { Notebook }
@@ -75,6 +76,18 @@ fn keep_following() {
   if not @world.travelers.any(one => one.id == @followed_id) {
     @followed_id = @world.travelers.last()?.id
   }
+}
+
+// ## Feeding
+
+pub live can_feed = @report is some(report) and @world.hungry_in(report.traveler.flock) > 0
+
+pub fn feed_flock() {
+  flock = @report?.traveler.flock else return
+  eaters = @world.hungry_in(flock)
+  if eaters == 0 { return }
+  @notebook.feed(edit @world, flock)
+  toasts.show("Fed {eaters.with_noun("bird", "birds")}.")
 }
 
 // ## Time

@@ -1,0 +1,177 @@
+// "Feed the flock", as the viewer presses it and reads what it did.
+import shading { vec2 }
+import test_tabs { BrowserTab, css, open_blank_tab, role, wait }
+import ./helpers { clock_of, drag, is_paused, open_panels, set_up, tab_to, wait_for_pause }
+
+with test_tabs
+
+fn fat_of(tab: BrowserTab) -> List<Text> { tab.texts(css(".fat span")) }
+
+fn compasses_of(tab: BrowserTab) -> List<Text> { tab.texts(css(".gauge:not(.fat)")) }
+
+// Each ends with the button that dismisses it.
+fn notes_of(tab: BrowserTab) -> List<Text> {
+  tab.texts(css(".toast")).map(note => note.replace(" ×", ""))
+}
+
+// Paused on day 8 with the weather off and no experiment, following bird 609, which has just
+// hatched.
+fn at_the_nest() -> BrowserTab {
+  tab = set_up()
+  tab.click("End experiment")
+  expect tab.texts(css(".bird h2")) == ["Bird 609 fledged on day 8"]
+  expect fat_of(tab) == ["9 units", "9 gained", "0 miles flown"]
+  tab
+}
+
+fn expect_first_meal(tab: BrowserTab) {
+  expect notes_of(tab) == ["Fed 80 birds."]
+  expect fat_of(tab) == ["480 units", "480 gained", "0 miles flown"]
+  expect is_paused(tab) and tab.is_disabled("Remove tricks") and tab.is_disabled("Feed the flock")
+}
+
+fn play_for(tab: BrowserTab, time: Duration) {
+  tab.click("Play")
+  wait(time)
+  tab.click("Pause")
+}
+
+test "the button fills the flock at once, and then the key does nothing" {
+  set_time_limit(3m)
+  tab = at_the_nest()
+  tab.click("Feed the flock")
+  expect_first_meal(tab)
+  wait(10s)
+  expect notes_of(tab).is_empty()
+
+  before = tab.screen()
+  tab.press("g")
+  expect tab.screen() == before and notes_of(tab).is_empty()
+}
+
+test "a full bird gains no more, and waits for nightfall" {
+  set_time_limit(3m)
+  (is_fed, fat) = each((true, 480), (false, 360))
+  tab = at_the_nest()
+  if is_fed { tab.click("Feed the flock") }
+  play_for(tab, 7900ms)
+  expect clock_of(tab) == "Day 8, night" and tab.is_visible("Waiting to leave Tern Head.")
+  expect fat_of(tab) == ["{fat} units", "{fat} gained", "0 miles flown"]
+}
+
+test "the key feeds the followed flock, and no other" {
+  set_time_limit(3m)
+  unfed = at_the_nest()
+  unfed.press("n")
+  older = unfed.texts(css(".bird"))
+  unfed.close()
+
+  tab = at_the_nest()
+  tab.press("g")
+  expect_first_meal(tab)
+  tab.press("n")
+  expect tab.texts(css(".bird small")) == ["fledged on day 7"]
+  expect tab.texts(css(".bird")) == older and tab.is_enabled("Feed the flock")
+}
+
+test "a scattered flock is fed, and keeps its miles, its corrections and its trust" {
+  set_time_limit(3m)
+  tab = at_the_nest()
+  play_for(tab, 22900ms)
+  expect fat_of(tab) == ["264 units", "522 gained", "258 miles flown"]
+  compasses = compasses_of(tab)
+  tab.click("Feed the flock")
+  expect notes_of(tab) == ["Fed 80 birds."] and compasses_of(tab) == compasses
+  expect fat_of(tab) == ["480 units", "738 gained", "258 miles flown"]
+}
+
+test "a meal changes no correction that a magnet teaches, and isn't removed with the tricks" {
+  set_time_limit(3m)
+  (is_fed, fat) = each((true, "480 units"), (false, "360 units"))
+  tab = at_the_nest()
+  drag(tab, vec2(900, 170), vec2(900, 170))
+  if is_fed { tab.click("Feed the flock") }
+  play_for(tab, 7900ms)
+  expect tab.texts(css(".gauge.cue-field .large")) == ["correction −74°"]
+  tab.click("Remove tricks")
+  expect fat_of(tab)[0] == fat
+}
+
+test "a flock in the air can't be fed, and each bird is counted once as it lands" {
+  set_time_limit(3m)
+  tab = at_the_nest()
+  play_for(tab, 12400ms)
+  in_flight = fat_of(tab)
+  tab.press("g")
+  expect tab.is_disabled("Feed the flock") and notes_of(tab).is_empty()
+  expect fat_of(tab) == in_flight
+
+  tab.click("Play")
+  var notes = List<Text>()
+  while clock_of(tab) != "Day 9, dusk" {
+    wait(100ms)
+    if tab.is_disabled("Feed the flock") { continue }
+    tab.press("g")
+    notes.extend(notes_of(tab))
+    tab.press_in("Dismiss", "enter")
+  }
+
+  expect notes.has("Fed 1 bird.")
+  expect notes.sum(note => note.words().list()[1].to_int() else panic("it has a count")) == 80
+}
+
+test "birds that sit the night out can be fed, though the followed one is flying" {
+  set_time_limit(3m)
+  tab = at_the_nest()
+  play_for(tab, 32400ms)
+  in_flight = fat_of(tab)
+  expect clock_of(tab) == "Day 9, night" and tab.has_text(css(".story"), "Flying south")
+  tab.press("g")
+  expect notes_of(tab) == ["Fed 9 birds."] and tab.is_disabled("Feed the flock")
+  expect fat_of(tab) == in_flight
+}
+
+test "a meal leaves the pace, a lesson and its trick as they were" {
+  set_time_limit(3m)
+  pace = each("Pause", "Play", "Fast forward")
+  tab = open_panels()
+  tab.click("A false sunset")
+  wait(2s)
+  tab.click(role(:button, pace))
+  tab.press("g")
+  expect notes_of(tab) == ["Fed 80 birds."]
+  expect tab.attribute(role(:button, pace), "aria-pressed") == "true"
+  expect tab.is_visible("End the lesson") and tab.value("Slide the sunset") == "45"
+}
+
+test "Tab reaches the button, and the keys still work once it has disabled itself" {
+  set_time_limit(3m)
+  tab = at_the_nest()
+  expect tab.bounding_box("Feed the flock").width > 0.0  // This needs a real browser.
+  tab_to(tab, "Feed the flock")
+  tab.press(each("enter", "space"))
+  expect_first_meal(tab)
+  tab.press("p")
+  expect not is_paused(tab)
+}
+
+test "on a phone, the column scrolls to the button, and a tap feeds the flock" {
+  set_time_limit(3m)
+  tab = open_blank_tab()
+  tab.add_touch_screen()
+  tab.resize(390, 844)
+  tab.set_frame_rate(10)
+  tab.visit("/")
+  for control in ["Weather", "New experiment"] { tab.tap(control) }
+  wait_for_pause(tab)
+  tab.tap("End experiment")
+
+  column = tab.bounding_box(css(".panels"))
+  tab.scroll_by(css(".panels"), 0.0, tab.bounding_box("Feed the flock").y - column.y - 100.0)
+  wait(1s)
+  button = tab.bounding_box("Feed the flock")
+  expect column.y <= button.y and button.y + button.height <= 844.0
+  expect not tab.overflows_horizontally(css(".panels"))
+  tab.tap("Feed the flock")
+  expect_first_meal(tab)
+}
