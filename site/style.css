@@ -40,8 +40,8 @@ h1 { margin: 0; font-size: 1.75rem; font-weight: 500; letter-spacing: 0.01em; }
 .panel button:hover, .tools button:hover { background: #1b2750; }
 
 /* The map is the largest square that fits on the stage. */
-.stage { grid-area: stage; container-type: size; display: grid; place-items: center; }
-#map { position: relative; width: 100cqmin; height: 100cqmin; touch-action: none; user-select: none; cursor: crosshair; }
+.stage { grid-area: stage; container-type: size; display: grid; grid-template: "map" 100% / 100%; place-items: center; }
+#map { grid-area: map; position: relative; width: 100cqmin; height: 100cqmin; touch-action: none; user-select: none; cursor: crosshair; }
 #map.using-magnet { cursor: grab; }
 #map.using-magnet:active { cursor: grabbing; }
 .cross { display: none; position: absolute; translate: -50% -50%; font-size: 1.6rem; color: white; pointer-events: none; }
@@ -128,10 +128,19 @@ h2 { margin: 0; font-size: 1.2rem; font-weight: 500; }
 .panel .records button { border: 0; }
 .panel .records button:focus { background: #2b3a73; }
 
-.caption { grid-area: stage; place-self: end center; z-index: 1; display: flex; align-items: center; gap: 0.5rem; max-width: min(38rem, 96%); margin-bottom: 0.6rem; }
+.caption { grid-area: map; place-self: end center; z-index: 1; display: flex; align-items: center; gap: 0.5rem; max-width: min(38rem, 96%); margin-bottom: 0.6rem; }
 .caption.showing { padding: 0.55rem 0.5rem 0.55rem 1rem; border: 1px solid var(--line); border-radius: 0.6rem; background: #070c1ee6; }
 .caption.showing:not(:has(button)) { padding-right: 1rem; pointer-events: none; }
 .caption p { margin: 0; font: clamp(0.85rem, 1.3vw, 1.15rem)/1.3 var(--font-heading); color: #f1ecdf; }
+
+/* A wide, low window has no room under the land, so there a caption lies on the sea to its west. It
+   takes the stage's margin and 5% of the map. With no margin, it fits in the southwest corner. */
+@media (width >= 1150px) and (aspect-ratio >= 3 / 2) {
+  .caption { position: relative; place-self: end start; width: clamp(8.1rem, 50cqw - 45cqmin, 18rem); margin-bottom: 0; }
+  .caption.showing, .caption.showing:not(:has(button)) { padding: 0.4rem 0.45rem; }
+  .caption p { font-size: clamp(0.85rem, max(50cqw - 50cqmin - 5.9rem, 1.85cqmin), 1.15rem); line-height: 1.25; }
+  .caption button { position: absolute; top: calc(100% - 0.3rem); left: 0.45rem; border: 1px solid var(--line); border-radius: 50%; background: #070c1e; }
+}
 
 /* The open record is a strip under the map, whose height stays the same as it gains rows. */
 .record {

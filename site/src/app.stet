@@ -38,8 +38,7 @@ view Page() {
         <Help/>
       </div>
     </div>
-    <Stage/>
-    <Caption/>
+    <Stage><Caption/></Stage>
     <Toolbar/>
     <Tooltips/>
     <ToastList/>

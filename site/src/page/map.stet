@@ -63,7 +63,7 @@ fn use_tool(at: Vec2) {
   }
 }
 
-pub view Stage() {
+pub view Stage(children: view()) {
   var is_pressed = false
 
   <div class="stage">
@@ -89,6 +89,7 @@ pub view Stage() {
       <Labels/>
       <Label class="cross" aria-hidden="true" at={@cross}><Icon name={icons.crosshair}/></Label>
     </div>
+    children()
   </div>
 }
 
