@@ -118,7 +118,19 @@ pub fn Bird.step(edit self, around: Surroundings) {
 // All fat is gained at stops, so a bird in the air has to go without.
 pub fn Bird.would_eat(self) -> Bool { not @body.is_flying and @body.fat < body.most_fat }
 
-pub fn Bird.eat_its_fill(edit self) { @body.feed(body.most_fat) }
+pub fn Bird.eat_its_fill(edit self) {
+  claim @is_fed_from(old self)
+
+  @body.feed(body.most_fat)
+}
+
+// This is the same bird after a meal. It's full if it was on the ground, and nothing else is new.
+pub spec fn Bird.is_fed_from(self, before: Bird) -> Bool {
+  (was, now) = (before.body, @body)
+  now.fat == (if was.is_flying { was.fat } else { 480 })
+    and (now.at, now.is_flying, now.miles_flown) == (was.at, was.is_flying, was.miles_flown)
+    and before == Bird { ..self, body: was }
+}
 
 spec fn turns_toward(was: Angle, now: Angle, way: Int) -> Bool {
   goal = angle.wrap(way)

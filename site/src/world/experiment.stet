@@ -64,6 +64,17 @@ spec fn has_none(world: Migration, flock: Int) -> Bool {
 // A meal isn't a trick, so the twins' world gets it too. That goes for any flock's, since the twins
 // hear whichever birds it lets fly.
 pub fn Experiment.feed(edit self, edit world: Migration, flock: Int) {
+  claim if migration.after_meal(old world, flock) is some(fed) { identical(world, fed) }
+  claim identical(old self, Experiment { ..self, twins: old @twins })
+
+  // The twins' meal depends on nothing in the real world, so no trick can reach them by it.
+  claim (@twins is none) == (old @twins is none)
+  claim if @is_running()
+      and old @twins is some(before)
+      and migration.after_meal(before.world, flock) is some(fed) {
+    @twins is some(control) and identical(control.world, fed)
+  }
+
   world.feed(flock)
   if @is_running() and edit @twins is some(control) { control.feed(flock) }
 }

@@ -95,13 +95,30 @@ fn Migration.extend_trails(edit self) {
 
 // One meal for a whole flock, between two ticks.
 pub fn Migration.feed(edit self, flock: Int) {
+  claim identical(old self, Migration { ..self, travelers: old @travelers })
+  claim @travelers.size == old @travelers.size
+  claim every k, one in @travelers { one.follows_meal((old @travelers)[k], flock) }
+
+  // A second helping would feed nobody.
+  claim @hungry_in(flock) == 0
+
   for edit traveler in @travelers {
     if traveler.flock == flock { traveler.eat_its_fill() }
   }
 }
 
+pub fn after_meal(before: Migration, flock: Int) -> Migration? {
+  var after = before
+  after.feed(flock)
+  after
+}
+
 // How many birds would eat, if this flock were fed now.
 pub fn Migration.hungry_in(self, flock: Int) -> Int {
+  claim result == @travelers.count(
+    one => one.flock == flock and not one.is_flying() and one.bird.body.fat < 480
+  )
+
   @travelers.count(one => one.flock == flock and one.bird.would_eat())
 }
 

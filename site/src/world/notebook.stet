@@ -66,6 +66,9 @@ pub fn Notebook.step(edit self, edit world: Migration, tricks: Tricks) {
 
 // Feeds one flock, in the world and in any experiment's copy of it.
 pub fn Notebook.feed(edit self, edit world: Migration, flock: Int) {
+  claim if migration.after_meal(old world, flock) is some(fed) { identical(world, fed) }
+  claim identical(@past, old @past) and identical(@latest?.record, old @latest?.record)
+
   if edit @latest is some(experiment) {
     experiment.feed(edit world, flock)
   } else {

@@ -156,6 +156,12 @@ pub fn Traveler.step(edit self, scene: Scene) -> Fate? {
 
 pub fn Traveler.eat_its_fill(edit self) { @bird.eat_its_fill() }
 
+// This is the same bird after a meal for `flock`, which does nothing to a bird of any other.
+pub spec fn Traveler.follows_meal(self, before: Traveler, flock: Int) -> Bool {
+  identical(before, Traveler { ..self, bird: before.bird })
+    and (if before.flock == flock { @bird.is_fed_from(before.bird) } else { @bird == before.bird })
+}
+
 // The way that the bird has come since it was last asked, if it has moved.
 pub fn Traveler.next_stroke(edit self, tick: Int) -> Stroke? {
   if @trail_end == @was_at { return none }

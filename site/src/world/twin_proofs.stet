@@ -1,6 +1,6 @@
-// What makes the twins a fair control. Each of these is about one tick, and leaves what the next
-// tick needs, so it holds for a whole experiment. Between ticks the viewer can change the tricks
-// and the real world's weather, and nothing else.
+// What makes the twins a fair control. Each of these is about one tick or one meal, and leaves what
+// the next needs, so it holds for a whole experiment. Between ticks the viewer can feed a flock,
+// and change the tricks and the real world's weather, and nothing else.
 import ./clock
 import ./experiment { Experiment }
 import ./migration { Migration }
@@ -71,5 +71,43 @@ pub proof fn twins_keep_every_rule(before: Experiment, world: Migration, tricks:
           and (twin.id >= was.tally.fledged
             or any earlier in was.travelers { twin.follows_from(earlier, world.tick) })
       }
+  }
+}
+
+fn after_meal(before: Experiment, world: Migration, flock: Int) -> (Experiment, Migration)? {
+  var experiment = before, real = world
+  experiment.feed(edit real, flock)
+  (experiment, real)
+}
+
+// The same meal leaves two runs' twins alike, whichever of their real birds could eat it.
+pub proof fn no_trick_reaches_a_twin_by_a_meal(
+  one: Experiment,
+  one_world: Migration,
+  other: Experiment,
+  other_world: Migration,
+  flock: Int,
+) {
+  require one.is_running() and other.is_running() and one_world.tick == other_world.tick
+  require control(one, one_world) is some(start) and start.tick == one_world.tick
+  require identical(control(one, one_world), control(other, other_world))
+
+  claim if after_meal(one, one_world, flock) returns some((a, a_world))
+      and after_meal(other, other_world, flock) returns some((b, b_world)) {
+    identical(control(a, a_world), control(b, b_world))
+      and control(a, a_world) is some(fed)
+      and fed.tick == a_world.tick
+  }
+}
+
+pub proof fn a_meal_keeps_twins_matching_their_birds(
+  before: Experiment,
+  world: Migration,
+  flock: Int,
+) {
+  require before.is_running() and identical(control(before, world), some(world))
+
+  claim if after_meal(before, world, flock) returns some((experiment, real)) {
+    identical(control(experiment, real), some(real))
   }
 }
