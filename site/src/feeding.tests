@@ -1,7 +1,7 @@
 // "Feed the flock", as the viewer presses it and reads what it did.
 import shading { vec2 }
-import test_tabs { BrowserTab, css, open_blank_tab, role, wait }
-import ./helpers { clock_of, drag, is_paused, open_panels, set_up, tab_to, wait_for_pause }
+import test_tabs { BrowserTab, css, role, wait }
+import ./helpers { clock_of, drag, is_paused, open_panels, scroll_to, set_up, set_up_on_phone, tab_to }
 
 with test_tabs
 
@@ -157,19 +157,10 @@ test "Tab reaches the button, and the keys still work once it has disabled itsel
 
 test "on a phone, the column scrolls to the button, and a tap feeds the flock" {
   set_time_limit(3m)
-  tab = open_blank_tab()
-  tab.add_touch_screen()
-  tab.resize(390, 844)
-  tab.set_frame_rate(10)
-  tab.visit("/")
-  for control in ["Weather", "New experiment"] { tab.tap(control) }
-  wait_for_pause(tab)
+  tab = set_up_on_phone()
   tab.tap("End experiment")
-
-  column = tab.bounding_box(css(".panels"))
-  tab.scroll_by(css(".panels"), 0.0, tab.bounding_box("Feed the flock").y - column.y - 100.0)
-  wait(1s)
-  button = tab.bounding_box("Feed the flock")
+  scroll_to(tab, "Feed the flock", 100.0)
+  (column, button) = (tab.bounding_box(css(".panels")), tab.bounding_box("Feed the flock"))
   expect column.y <= button.y and button.y + button.height <= 844.0
   expect not tab.overflows_horizontally(css(".panels"))
   tab.tap("Feed the flock")

@@ -65,6 +65,25 @@ pub fn set_up() -> BrowserTab {
   tab
 }
 
+// The same on a phone with a touch screen.
+pub fn set_up_on_phone() -> BrowserTab {
+  tab = open_blank_tab()
+  tab.add_touch_screen()
+  tab.resize(390, 844)
+  tab.set_frame_rate(10)
+  tab.visit("/")
+  for control in ["Weather", "New experiment"] { tab.tap(control) }
+  wait_for_pause(tab)
+  tab
+}
+
+// Scrolls a phone's column, until something in it is this far below its top if it can be.
+pub fn scroll_to(tab: BrowserTab, target: Str, below_top: F64) {
+  column = tab.bounding_box(css(".panels"))
+  tab.scroll_by(css(".panels"), 0.0, tab.bounding_box(target).y - column.y - below_top)
+  wait(1s)
+}
+
 pub fn tab_to(tab: BrowserTab, target: Str) {
   for _ in 0..40 {
     if tab.is_focused(target) { return }
