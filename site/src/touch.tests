@@ -1,11 +1,12 @@
 // What a finger does in a phone's column, where it may mean to scroll or to work a control.
 import shading { vec2 }
-import test_tabs { BrowserTab, css, role, wait }
+import test_tabs { BoundingBox, BrowserTab, css, role, wait }
 import ./helpers { dial_pixel, scroll_to, set_up_on_phone }
 
 with test_tabs
 
 const dial = css("#dial")
+const page = css("main")
 
 fn sliders_of(tab: BrowserTab) -> Text { tab.texts(css(".slider .number")).join(" ") }
 
@@ -62,4 +63,73 @@ test "a finger can drag the dial's sun straight up, and its stars sideways" {
   expect sliders_of(tab) == "+30° 0° +120°"
   expect swipe(tab, dial, (140.0, 60.0), right: 80.0) == 0.0
   expect sliders_of(tab) == "+30° +45° +120°"
+}
+
+// ## Any swipe
+
+// All that the page says, and what's in each of its fields.
+fn settings_of(tab: BrowserTab) -> (Text, List<Text>, List<Bool>) {
+  (
+    tab.texts(css(".panel, .record")).join(" "),
+    ["Slide the sunset", "Rotate the stars", "Turn the magnet"].map(slider => tab.value(slider)),
+    ["Weather", "One dusk only"].map(switch => tab.is_checked(switch)),
+  )
+}
+
+// The controls that hold a setting, whichever the column comes to have.
+fn controls_of(tab: BrowserTab) -> List<BoundingBox> {
+  tab.bounding_boxes(css(".panels :is(canvas, input, select)"))
+}
+
+// Scrolls a control as near to the column's middle as it goes, and returns a point of it, in the
+// window. `part` is from 0.0 to 1.0, across the control and down it.
+fn bring_up(tab: BrowserTab, control: Int, part: (F64, F64)) -> (F64, F64) {
+  column = tab.bounding_box(css(".panels"))
+  box = controls_of(tab)[control]
+  tab.scroll_by(css(".panels"), 0.0, box.y + box.height * part.1 - column.y - column.height / 2.0)
+  wait(1s)
+  (box.x + box.width * part.0, controls_of(tab)[control].y + box.height * part.1)
+}
+
+// A real finger creeps before it gets going, and seldom goes straight.
+fn expect_only_scrolling(tab: BrowserTab, from: (F64, F64), slant: F64, down: F64) {
+  (settings, top) = (settings_of(tab), tab.bounding_box(css("h1")).y)
+  tab.finger_down(page, from.0, from.1)
+  for pixels in [4.0, 12.0, 80.0] {
+    expect settings_of(tab) == settings
+    tab.finger_move(page, from.0 + pixels * slant, from.1 + pixels * down)
+  }
+
+  tab.finger_up()
+  wait(1s)
+  expect settings_of(tab) == settings and (tab.bounding_box(css("h1")).y - top) * down > 30.0
+}
+
+test "a swipe up or down from any control scrolls, and changes nothing even for a moment" {
+  set_time_limit(10m)
+  tab = set_up_on_phone()
+  for control, _ in controls_of(tab) {
+    // These include the sunset's thumb, and the dial's western horizon away from the sun.
+    for (part, slant) in [((0.15, 0.22), 0.6), ((0.5, 0.5), 0.0), ((0.85, 0.78), -0.3)] {
+      for down in [-1.0, 1.0] {
+        expect_only_scrolling(tab, bring_up(tab, control, part), slant, down)
+      }
+    }
+  }
+}
+
+test "a second finger that lands on a control while the column scrolls changes nothing" {
+  set_time_limit(3m)
+  (target, x, y) =
+    each(("Rotate the stars", 280.0, 12.0), (dial, 20.0, 140.0), (dial, 200.0, 200.0))
+  tab = set_up_on_phone()
+  scroll_to(tab, target, 100.0)
+  settings = settings_of(tab)
+  tab.finger_down(page, 10.0, 700.0)
+  tab.finger_move(page, 10.0, 650.0)
+  tab.finger_down(target, x, y, finger: 2)
+  tab.finger_move(target, x + 40.0, y - 10.0, finger: 2)
+  expect settings_of(tab) == settings
+  for finger in [2, 1] { tab.finger_up(finger: finger) }
+  expect settings_of(tab) == settings
 }
