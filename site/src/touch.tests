@@ -65,6 +65,60 @@ test "a finger can drag the dial's sun straight up, and its stars sideways" {
   expect sliders_of(tab) == "+30° +45° +120°"
 }
 
+test "the sun is a handle wherever it's been slid to, and just beside it, but no farther off" {
+  set_time_limit(3m)
+  tab = set_up_on_phone()
+  tab.type("Slide the sunset", "-45")
+  scroll_to(tab, dial, 10.0)
+  (x, y) = dial_pixel(tab, vec2(-0.707, 0.707))
+  expect swipe(tab, dial, (x + 15.0, y - 15.0), down: -70.0) == 0.0
+  expect sliders_of(tab) == "0° 0° +120°"
+
+  expect swipe(tab, dial, dial_pixel(tab, vec2(-0.95, 0.3)), down: -70.0) < -30.0
+  expect sliders_of(tab) == "0° 0° +120°"
+}
+
+test "a wobbly tap and a short drag sideways count, and a short one up or down doesn't" {
+  set_time_limit(3m)
+  (tab, slider) = (set_up_on_phone(), "Slide the sunset")
+  scroll_to(tab, dial, 10.0)
+  _ = swipe(tab, dial, (220.0, 140.0), down: 6.0)
+  _ = swipe(tab, dial, (30.0, 90.0))
+  expect sliders_of(tab) == "0° 0° +120°"
+  _ = swipe(tab, dial, (140.0, 60.0), right: 10.0)
+  expect sliders_of(tab) == "0° +7° +120°"
+
+  scroll_to(tab, slider, 30.0)
+  _ = swipe(tab, slider, (280.0, 12.0), down: 12.0)
+  expect sliders_of(tab) == "0° +7° +120°"
+  _ = swipe(tab, slider, (280.0, 12.0), down: 5.0)
+  expect sliders_of(tab) == "+58° +7° +120°"
+  _ = swipe(tab, slider, (65.0, 12.0), right: 10.0)
+  expect sliders_of(tab) == "−58° +7° +120°"
+}
+
+test "after a scroll from a slider or the dial, the keys, the mouse and a tap still work it" {
+  set_time_limit(3m)
+  (tab, slider) = (set_up_on_phone(), "Slide the sunset")
+  scroll_to(tab, slider, 30.0)
+  _ = swipe(tab, slider, (280.0, 12.0), down: 60.0)
+  tab.press_in(slider, "right")
+  expect sliders_of(tab) == "+1° 0° +120°"
+
+  // This tap is on the thumb, so it has no value of its own to replace the swipe's.
+  tab.press_in(slider, "left")
+  tab.tap(slider)
+  expect sliders_of(tab) == "0° 0° +120°"
+
+  scroll_to(tab, dial, 10.0)
+  _ = swipe(tab, dial, (220.0, 140.0), down: 60.0)
+  tab.point_at(dial, 220.0, 140.0)
+  tab.pointer_down()
+  tab.point_at(dial, 220.0, 220.0)
+  tab.pointer_up()
+  expect sliders_of(tab) == "0° +45° +120°"
+}
+
 // ## Any swipe
 
 // All that the page says, and what's in each of its fields.

@@ -29,6 +29,9 @@ table reach_of(cue: Cue) -> F32 {
 // `reading` is where the cue puts south, and the needle points `correction` radians on from there.
 data Needle { reading: F32, correction: F32, length: F32, trust: F32, color: Rgb }
 
+// Where the sun is on the horizon.
+pub fn sun_of(tricks: Tricks) -> Vec2 { heading(F32(tricks.sunset + 90).to_radians()) }
+
 pub fn draw(
   canvas: HTMLCanvasElement,
   report: Report,
@@ -39,7 +42,7 @@ pub fn draw(
   frame = Frame.new(canvas)
   pixel = 2 * radius / F32(frame.height)
   light = Light.at(time, tricks)
-  sunset = heading(F32(tricks.sunset + 90).to_radians())
+  sunset = sun_of(tricks)
   depths = weather_depths(weather, report.traveler.at())
   unveiled = through(light, depths)
   facing = heading(angle.to_radians(report.traveler.bird.heading))

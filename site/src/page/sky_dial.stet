@@ -4,6 +4,7 @@ import graphics
 import shading { Vec2, vec2 }
 import ../draw/dial
 import ../rules/angle
+import ./finger { Finger }
 import ./screen
 import ./state
 
@@ -27,6 +28,14 @@ fn grip_at(at: Vec2) -> Grip {
   }
 }
 
+// A finger is on the sun if it's within this many pixels of the sun's middle.
+const sun_reach: F32 = 24
+
+fn is_on_sun(event: PointerEvent) -> Bool {
+  pixels_per_unit = F32(event.width) / (2 * dial.radius)
+  (place_of(event) - dial.sun_of(state.tricks)).length() * pixels_per_unit <= sun_reach
+}
+
 fn drag(grip: Grip, at: Vec2) {
   match grip {
     :sunset => state.slide_sunset(from_west(at))
@@ -37,6 +46,12 @@ fn drag(grip: Grip, at: Vec2) {
 pub view SkyDial() {
   var canvas: HTMLCanvasElement? = none
   var grip: Grip? = none
+  var finger = Finger()
+  var is_pressed_on_sun = false
+
+  fn follow(event: PointerEvent) {
+    if @grip is some(held) { drag(held, place_of(event)) }
+  }
 
   task animate {
     run while screen.has_gpu == true and @canvas is some(target)
@@ -57,10 +72,29 @@ pub view SkyDial() {
         role="img"
         aria-label="The followed bird's sky, with a needle for each compass that it can read. Drag the sun or the stars, or use the sliders below."
         on.mount={@canvas = element}
-        on.pointerdown={if event.button == 0 { @grip = grip_at(place_of(event)) }}
-        on.pointermove={if @grip is some(held) { drag(held, place_of(event)) }}
-        on.pointerup={@grip = none}
-        on.pointercancel={@grip = none}
+        on.pointerdown={
+          @finger.press(event)
+          @is_pressed_on_sun = is_on_sun(event)
+          if event.button == 0 { @grip = grip_at(place_of(event)) }
+        }
+        on.pointermove={
+          @finger.move(event)
+          if not @finger.is_held_back() { follow(event) }
+        }
+        on.pointerup={
+          if @finger.has_nudged(event) { follow(event) }
+          @grip = none
+        }
+        on.pointercancel={
+          @finger.cancel()
+          @grip = none
+        }
+        on.touchstart={
+          @finger.touch(event.handle, is_on_handle: @is_pressed_on_sun)
+          if @is_pressed_on_sun and @grip is not none { @grip = :sunset }
+        }
+        on.touchend={@finger.leave(event.handle)}
+        on.touchcancel={@finger.leave(event.handle)}
       ></canvas>
       <span class="north" aria-hidden="true">"N"</span>
       <span class="south" aria-hidden="true">"S"</span>
