@@ -1,7 +1,9 @@
 // "Feed the flock", as the viewer presses it and reads what it did.
 import shading { vec2 }
 import test_tabs { BrowserTab, css, role, wait }
-import ./helpers { clock_of, drag, is_paused, open_panels, scroll_to, set_up, set_up_on_phone, tab_to }
+import ./helpers {
+  clock_of, drag, is_paused, open_panels, play_for, scroll_to, set_up, set_up_on_phone, tab_to,
+}
 
 with test_tabs
 
@@ -28,12 +30,6 @@ fn expect_first_meal(tab: BrowserTab) {
   expect notes_of(tab) == ["Fed 80 birds."]
   expect fat_of(tab) == ["480 units", "480 gained", "0 miles flown"]
   expect is_paused(tab) and tab.is_disabled("Remove tricks") and tab.is_disabled("Feed the flock")
-}
-
-fn play_for(tab: BrowserTab, time: Duration) {
-  tab.click("Play")
-  wait(time)
-  tab.click("Pause")
 }
 
 test "the button fills the flock at once, and then the key does nothing" {

@@ -65,7 +65,13 @@ pub fn set_up() -> BrowserTab {
   tab
 }
 
-// The same on a phone with a touch screen.
+pub fn play_for(tab: BrowserTab, time: Duration) {
+  tab.click("Play")
+  wait(time)
+  tab.click("Pause")
+}
+
+// As `set_up`, on a phone with a touch screen.
 pub fn set_up_on_phone() -> BrowserTab {
   tab = open_blank_tab()
   tab.add_touch_screen()

@@ -1,0 +1,49 @@
+// The panel's sentence about the followed bird, as the viewer reads it.
+import shading { Vec2, vec2 }
+import test_tabs { BrowserTab, css }
+import ./helpers { drag, play_for, set_up, world_after }
+import ./world/tricks { Tricks }
+
+with test_tabs
+
+fn story_of(tab: BrowserTab) -> Text { tab.texts(css(".story")).join("") }
+
+fn follow(tab: BrowserTab, number: Int, at: Vec2) {
+  tab.click("Follow")
+  drag(tab, at, at)
+  expect tab.texts(css(".bird h2")) == ["Bird {number} fledged on day 8"]
+}
+
+test "stars that pull west are blamed once they beat a correction that pulls east" {
+  set_time_limit(3m)
+  tab = set_up()
+  drag(tab, vec2(900, 170), vec2(900, 170))
+  play_for(tab, 12400ms)
+  follow(tab, 635, vec2(908, 259))
+  for (stars, story) in [
+    ("0", "The cues are true, but a false correction puts its south 21° too far east."),
+    ("50", "A false correction to the field pulls it east."),
+    ("60", "Misled by a trick on the stars, it puts south 17° too far west."),
+  ] {
+    tab.type("Rotate the stars", stars)
+    expect story_of(tab) == story
+  }
+}
+
+test "stars that are turned right round are blamed, whichever way they pull" {
+  set_time_limit(3m)
+  tab = set_up()
+  play_for(tab, 12400ms)
+  tab.type("Rotate the stars", "180")
+  expect story_of(tab) == "Misled by a trick on the stars, it puts south 84° too far east."
+
+  var world = world_after(1)
+  world.weather.set_changeable(false)
+  while world.tick < 1525 { world.step(Tricks {}) }
+  follow(
+    tab,
+    565,
+    world.travelers.first_where(one => one.id == 564)?.at() else panic("it's flying"),
+  )
+  expect story_of(tab) == "Misled by a trick on the stars, it puts south 95° too far west."
+}
