@@ -1,4 +1,5 @@
 import shading { Vec2 }
+import ../rules/senses { Senses }
 import ../world/migration { Migration }
 import ../world/tricks { Magnet, Tricks }
 
@@ -176,6 +177,51 @@ test "whatever was played at dusk and is played now, a story blames just what mi
 
       pull = bias_of(report, cue) * (if story.ends_with("west.") { 1 } else { -1 })
       expect if is_far_off { error_of(report, cue) >= 150 } else { pull >= 100 }
+    }
+  }
+}
+
+// Where the bird would put south, if one of its needles pointed true.
+fn south_but_for(report: Report, cue: Cue) -> Angle {
+  reading = angle.wrap(-report.traveler.bird.mind.compass(cue).correction)
+  senses = match cue {
+    :sunset => Senses { ..report.senses, sunset: reading }
+    :stars => Senses { ..report.senses, stars: reading }
+    :field => Senses { ..report.senses, field: reading }
+  }
+
+  Report { ..report, senses }.south() else panic("it senses that cue")
+}
+
+// What's blamed for a south that's too far to one side has to be pushing it to that side.
+fn expect_fair_blame(report: Report) {
+  story = tell(report)
+  if not story.contains("too far") { return }
+  side = if story.ends_with("west.") { 1 } else { -1 }
+  for cue in Cue.all.filter(cue => story.contains(name_of(cue))) {
+    expect south_but_for(report, cue) * side < (report.south() else 0) * side
+
+    // A trick and a correction can pull one needle opposite ways, too.
+    (trick, correction) =
+      (report.turned.reading(cue), report.traveler.bird.mind.compass(cue).correction)
+    if trick * correction < 0 {
+      expect (trick + correction) * (if story.contains("trick") { trick } else { correction }) > 0
+    }
+  }
+}
+
+test "with any two tricks against any corrections, what's blamed pulls the way that south is out" {
+  set_time_limit(3m)
+  (sunset, stars, turn) = (each(0, 70), each(0, -100, 180), each(0, 120, -160))
+  var world = Migration()
+  _ = at(edit world, 80, tricks: Tricks { sunset, stars, magnet: Magnet { at: nest, turn } })
+  _ = at(edit world, 95)
+  for one in world.travelers.filter(one => one.id % 8 == 0) {
+    for stars_now in -180..=180 by 10 {
+      for turn_now in -180..=180 by 30 {
+        tricks = Tricks { stars: stars_now, magnet: Magnet { at: one.at(), turn: turn_now } }
+        expect_fair_blame(Report.on(one, world, tricks))
+      }
     }
   }
 }
