@@ -49,9 +49,12 @@ fn in_flight(report: Report) -> Text {
   sensed = Cue.all.filter(cue => report.senses.has(cue))
   if not is_noticeable(south) { return nearly_south(report, sensed) }
 
-  // The needle that's most wrong is to blame.
-  worst = sensed.max_by(cue => size_of(report.needle(cue) else panic("it's sensed")))
-    else panic("a bird with a south senses some cue")
+  // Of the needles that pull south the way that it's out, the one that's most wrong is to blame.
+  worst = sensed.max_by(cue => {
+    needle = report.needle(cue) else panic("it's sensed")
+    (pulls_out(needle, south), size_of(needle))
+  }) else panic("a bird with a south senses some cue")
+
   if is_tricked(report, worst) {
     "Misled by a trick on {name_of(worst)}, it puts south {off_south(south)}."
   } else if are_true(report, sensed) {
@@ -59,6 +62,12 @@ fn in_flight(report: Report) -> Text {
   } else {
     "A false correction to {name_of(worst)} puts its south {off_south(south)}."
   }
+}
+
+// A needle is measured by way of the bird's south, since one that's just past north can pull it on
+// round from the other side.
+fn pulls_out(needle: Angle, south: Angle) -> Bool {
+  (south + angle.turn(south, needle)) * south > 0
 }
 
 // On a second night, a misreading can hide what's left of a bend. So this goes by the needles'
