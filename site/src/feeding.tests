@@ -127,6 +127,22 @@ test "birds that sit the night out can be fed, though the followed one is flying
   expect fat_of(tab) == in_flight
 }
 
+test "the same press feeds the twins, whether or not a trick has put every real bird in the air" {
+  set_time_limit(3m)
+  (sunset, note, birds) = each(("-90", "Fed 9 twins.", "−18°"), ("0", "Fed 9 birds.", "+3°"))
+  tab = set_up()
+  tab.type("Slide the sunset", sunset)
+  play_for(tab, 29500ms)
+  expect tab.is_enabled("Feed the flock")
+  tab.press("g")
+  expect notes_of(tab) == [note] and tab.is_disabled("Feed the flock")
+
+  // The newest row is first, with how many birds are flying and their mean, and then the twins'.
+  play_for(tab, 3s)
+  row = tab.texts(css(".nights [data-heading]"))
+  expect row[..3] == ["2", "80", birds] and row[4..6] == ["80", "+3°"]
+}
+
 test "a meal leaves the pace, a lesson and its trick as they were" {
   set_time_limit(3m)
   pace = each("Pause", "Play", "Fast forward")
