@@ -80,13 +80,12 @@ fn keep_following() {
 
 // ## Feeding
 
-pub live can_feed = @report is some(report) and @world.hungry_in(report.traveler.flock) > 0
+pub live can_feed =
+  @report is some(report) and @notebook.eaters(@world, report.traveler.flock) is not none
 
 pub fn feed_flock() {
   flock = @report?.traveler.flock else return
-  eaters = @world.hungry_in(flock)
-  if eaters == 0 { return }
-  @notebook.feed(edit @world, flock)
+  eaters = @notebook.feed(edit @world, flock) else return
   toasts.show("Fed {eaters.with_noun("bird", "birds")}.")
 }
 

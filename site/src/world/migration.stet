@@ -102,6 +102,9 @@ pub fn Migration.feed(edit self, flock: Int) {
   // A second helping would feed nobody.
   claim @hungry_in(flock) == 0
 
+  // A meal that nobody would eat can be skipped.
+  claim if (old self).hungry_in(flock) == 0 { identical(self, old self) }
+
   for edit traveler in @travelers {
     if traveler.flock == flock { traveler.eat_its_fill() }
   }

@@ -64,14 +64,31 @@ pub fn Notebook.step(edit self, edit world: Migration, tricks: Tricks) {
   }
 }
 
-// Feeds one flock, in the world and in any experiment's copy of it.
-pub fn Notebook.feed(edit self, edit world: Migration, flock: Int) {
+// How many would eat if this flock were fed now, or none if that would be no meal.
+pub fn Notebook.eaters(self, world: Migration, flock: Int) -> Int? {
+  birds = world.hungry_in(flock)
+  if birds > 0 { birds } else { none }
+}
+
+// One press of "Feed the flock", for the world and any experiment's copy of it. Returns who ate.
+pub fn Notebook.feed(edit self, edit world: Migration, flock: Int) -> ignorable Int? {
   claim if migration.after_meal(old world, flock) is some(fed) { identical(world, fed) }
   claim identical(@past, old @past) and identical(@latest?.record, old @latest?.record)
 
+  // Every press is a meal for the twins' world, whatever has become of the real birds.
+  claim if old @latest is some(experiment)
+      and experiment.is_running()
+      and experiment.twins is some(before)
+      and migration.after_meal(before.world, flock) is some(fed) {
+    @latest?.twins is some(control) and identical(control.world, fed)
+  }
+
+  eaters = try @eaters(world, flock)
   if edit @latest is some(experiment) {
     experiment.feed(edit world, flock)
   } else {
     world.feed(flock)
   }
+
+  eaters
 }
