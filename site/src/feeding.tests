@@ -143,6 +143,24 @@ test "the same press feeds the twins, whether or not a trick has put every real 
   expect row[..3] == ["2", "80", birds] and row[4..6] == ["80", "+3°"]
 }
 
+test "a twin that lands while every real bird is full or flying is fed and counted by itself" {
+  set_time_limit(3m)
+  tab = set_up()
+  tab.type("Slide the sunset", "-90")
+  play_for(tab, 16900ms)
+  tab.click("Play")
+  var notes = List<Text>()
+  while clock_of(tab) != "Day 9, dusk" {
+    wait(100ms)
+    if tab.is_disabled("Feed the flock") { continue }
+    tab.press("g")
+    notes.extend(notes_of(tab))
+    tab.press_in("Dismiss", "enter")
+  }
+
+  expect notes.has("Fed 1 twin.")
+}
+
 test "a meal leaves the pace, a lesson and its trick as they were" {
   set_time_limit(3m)
   pace = each("Pause", "Play", "Fast forward")

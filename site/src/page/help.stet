@@ -77,7 +77,7 @@ view Explanation() {
     "Each mile costs one unit of fat, which can only be gained on the ground. A bird has arrived once it lands south of the dashed line, and one that runs out of fat over the sea is lost."
   </p>
   <p>
-    "A lean bird sits the night out. “Feed the flock” is one meal for the followed bird's flock, however far it has scattered. Those on the ground eat until they're full, at 480 units, and still wait for nightfall to leave. It isn't a trick, so an experiment's twins get the meal too."
+    "A lean bird sits the night out. “Feed the flock” is one meal for the followed bird's flock, however far it has scattered. Those on the ground eat until they're full, at 480 units, and still wait for nightfall to leave. It isn't a trick, so an experiment's twins get the meal too, even when no real bird can eat it."
   </p>
   <p>
     "The magnet is a real experiment. In 2004, Cochran, Mouritsen and Wikelski reported that thrushes held in a turned field at sunset flew the wrong way all night, and were back on course on later nights. The rest is a toy."

@@ -86,7 +86,10 @@ pub live can_feed =
 pub fn feed_flock() {
   flock = @report?.traveler.flock else return
   eaters = @notebook.feed(edit @world, flock) else return
-  toasts.show("Fed {eaters.with_noun("bird", "birds")}.")
+  match eaters {
+    :birds(count) => toasts.show("Fed {count.with_noun("bird", "birds")}.")
+    :twins(count) => toasts.show("Fed {count.with_noun("twin", "twins")}.")
+  }
 }
 
 // ## Time

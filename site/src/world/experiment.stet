@@ -79,6 +79,11 @@ pub fn Experiment.feed(edit self, edit world: Migration, flock: Int) {
   if @is_running() and edit @twins is some(control) { control.feed(flock) }
 }
 
+// How many in the twins' world would eat, if this flock were fed now.
+pub fn Experiment.hungry_twins_in(self, flock: Int) -> Int {
+  if @is_running() and @twins is some(control) { control.world.hungry_in(flock) } else { 0 }
+}
+
 fn Experiment.step_twins(edit self, world: Migration) {
   if world.tick == @morning() { @twins = Twins(world) }
   if @is_running() and edit @twins is some(control) { control.step(world.weather) }

@@ -64,16 +64,22 @@ pub fn Notebook.step(edit self, edit world: Migration, tricks: Tricks) {
   }
 }
 
-// How many would eat if this flock were fed now, or none if that would be no meal.
-pub fn Notebook.eaters(self, world: Migration, flock: Int) -> Int? {
+// Those in the twins' world are counted only if no real bird is.
+pub type Eaters = birds(Int) | twins(Int)
+
+// Who would eat if this flock were fed now, or none if nobody would in either world.
+pub fn Notebook.eaters(self, world: Migration, flock: Int) -> Eaters? {
   birds = world.hungry_in(flock)
-  if birds > 0 { birds } else { none }
+  if birds > 0 { return Eaters.birds(birds) }
+  twins = (try @latest).hungry_twins_in(flock)
+  if twins > 0 { Eaters.twins(twins) } else { none }
 }
 
 // One press of "Feed the flock", for the world and any experiment's copy of it. Returns who ate.
-pub fn Notebook.feed(edit self, edit world: Migration, flock: Int) -> ignorable Int? {
+pub fn Notebook.feed(edit self, edit world: Migration, flock: Int) -> ignorable Eaters? {
   claim if migration.after_meal(old world, flock) is some(fed) { identical(world, fed) }
   claim identical(@past, old @past) and identical(@latest?.record, old @latest?.record)
+  claim result == (old self).eaters(old world, flock)
 
   // Every press is a meal for the twins' world, whatever has become of the real birds.
   claim if old @latest is some(experiment)

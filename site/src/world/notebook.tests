@@ -63,3 +63,41 @@ test "a flock is fed with no experiment, or with one that's waiting, running or 
   bench.notebook.feed(edit bench.world, flock)
   expect bench.world.hungry_in(flock) == 0 and bench.notebook.records() == records
 }
+
+test "whatever the tricks, the same presses leave the twins as a world with none would be" {
+  set_time_limit(3m)
+  tricks = each(Tricks { sunset: -90 }, Tricks { sunset: 60, stars: 180 })
+  var bench = Bench {}
+  bench.begin(0)
+  var honest = copy bench.world, meals_for_twins = 0
+  for tick in 0..700 {
+    bench.notebook.step(edit bench.world, tricks)
+    honest.step(Tricks {})
+    if tick % 23 != 0 { continue }
+
+    flock = tick % 2
+    (birds, twins) = (bench.world.hungry_in(flock), honest.hungry_in(flock))
+    match bench.notebook.feed(edit bench.world, flock) {
+      some(:birds(count)) => expect count == birds > 0
+      some(:twins(count)) => {
+        expect count == twins > 0 and birds == 0
+        meals_for_twins += 1
+      }
+      none => expect birds + twins == 0
+    }
+
+    honest.feed(flock)
+  }
+
+  expect bench.notebook.latest?.twins?.world == honest and meals_for_twins > 0
+}
+
+test "the twins' world of a finished experiment is no reason for a meal" {
+  var bench = Bench {}
+  bench.begin(1)
+  while bench.notebook.latest?.is_running() == true { bench.wait(1) }
+  flock = bench.world.tick / 200 - 1
+  bench.world.feed(flock)
+  expect (bench.notebook.latest?.twins?.world.hungry_in(flock) else 0) > 0
+  expect bench.notebook.eaters(bench.world, flock) is none
+}
