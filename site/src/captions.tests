@@ -24,26 +24,41 @@ fn covers_land(box: BoundingBox, map: BoundingBox) -> Bool {
   false
 }
 
+fn is_within(box: BoundingBox, frame: BoundingBox) -> Bool {
+  box.x >= frame.x
+    and box.y >= frame.y
+    and box.x + box.width <= frame.x + frame.width
+    and box.y + box.height <= frame.y + frame.height
+}
+
+// Expects the caption to be whole, in view and clear of the land and the controls, in a window of
+// this size. Returns where the map is.
+fn expect_clear_in(tab: BrowserTab, width: Int, height: Int) -> BoundingBox {
+  tab.resize(width, height)
+  (map, window) = (tab.bounding_box(css("#map")), tab.bounding_box(css("main")))
+  expect not tab.overflows_horizontally(css(".caption"))
+  expect is_within(tab.bounding_box(css(".caption p")), tab.bounding_box(css(".caption")))
+
+  // A narrow window has one column, which clips whatever is scrolled out of it.
+  controls = if width < 1150 { ".panels, .tools" } else { ".panel, .tools, .record" }
+  others = tab.bounding_boxes(css(controls))
+  for box in tab.bounding_boxes(css(".caption, .caption button")) {
+    expect is_within(box, window)
+    expect not covers_land(box, map) and others.all(other => not other.overlaps(box))
+  }
+
+  map
+}
+
 fn expect_clear_view(tab: BrowserTab, has_record: Bool) {
   for display in Display.all {
-    tab.resize(display.width, display.height)
-    map = tab.bounding_box(css("#map"))
+    map = expect_clear_in(tab, display.width, display.height)
     expect map.width == if has_record { display.side_with_record } else { display.side }
-    expect not tab.overflows_horizontally(css(".caption"))
-
-    others = tab.bounding_boxes(css(".panel, .tools, .record"))
-    for box in tab.bounding_boxes(css(".caption, .caption button")) {
-      expect box.y >= 0.0 and box.y + box.height <= F64(display.height)
-      expect not covers_land(box, map) and others.all(other => not other.overlaps(box))
-    }
   }
 }
 
-test "no lesson's caption lies over land or a control, or takes room from the map" {
-  set_time_limit(10m)
-  (lesson, captions) =
-    each((Lesson.magnet, 9), (Lesson.sunset, 9), (Lesson.stars, 8), (Lesson.split, 4))
-  has_record = each(true, false)
+// Plays a lesson through, looks at each of its captions, and returns how many there were.
+fn for_each_caption(lesson: Lesson, has_record: Bool, look: fn(BrowserTab)) -> Int {
   tab = open_panels()
   tab.set_frame_rate(4)
   tab.click(lesson.title)
@@ -52,7 +67,7 @@ test "no lesson's caption lies over land or a control, or takes room from the ma
   var seen = Set<Text>()
   while tab.is_visible("End the lesson") {
     if seen.add(caption_of(tab)) {
-      expect_clear_view(tab, has_record)
+      look(tab)
 
       // Any sooner, one frame of the hurry to morning would skip a whole caption.
       if seen.size == 2 { tab.click(role(:button, "Fast forward")) }
@@ -61,7 +76,15 @@ test "no lesson's caption lies over land or a control, or takes room from the ma
     wait(500ms)
   }
 
-  expect seen.size == captions
+  seen.size
+}
+
+test "no lesson's caption lies over land or a control, or takes room from the map" {
+  set_time_limit(10m)
+  (lesson, captions) =
+    each((Lesson.magnet, 9), (Lesson.sunset, 9), (Lesson.stars, 8), (Lesson.split, 4))
+  has_record = each(true, false)
+  expect for_each_caption(lesson, has_record, tab => expect_clear_view(tab, has_record)) == captions
 }
 
 test "nor does a new experiment's" {
@@ -75,4 +98,19 @@ test "nor does a new experiment's" {
   wait_for_pause(tab)
   expect caption_of(tab).starts_with("A new flock is at Tern Head.")
   expect_clear_view(tab, has_record)
+}
+
+const windows: List<(Int, Int)> = [
+  (1150, 600), (1150, 766), (1280, 560), (1280, 800), (1600, 1000), (1680, 1050), (1024, 768),
+  (390, 844), (844, 390), (320, 568),
+]
+
+test "a false sunset's captions are clear on desktops and phones, and the map stays as it is" {
+  set_time_limit(10m)
+  var maps = List<List<BoundingBox>>()
+  _ = for_each_caption(Lesson.sunset, each(true, false), tab => {
+    maps.push(windows.map(((width, height)) => expect_clear_in(tab, width, height)))
+  })
+
+  expect maps.size == 9 and maps.all(later => later == maps[0])
 }
