@@ -1,6 +1,6 @@
 // Where the captions lie.
 import shading { vec2 }
-import test_tabs { BoundingBox, BrowserTab, css, role, wait }
+import test_tabs { BoundingBox, BrowserTab, becomes_true, css, role, wait }
 import ./helpers { caption_of, open_panels, wait_for_pause }
 import ./page/lessons { Lesson }
 import ./world/continent
@@ -113,4 +113,40 @@ test "a false sunset's captions are clear on desktops and phones, and the map st
   })
 
   expect maps.size == 9 and maps.all(later => later == maps[0])
+}
+
+// These have common screens' sides, and both sides of each width at which the layout changes.
+const widths = [320, 360, 559, 560, 568, 768, 932, 1149, 1150, 1279, 1280, 1366, 1536, 1920, 2560]
+const heights = [320, 430, 568, 650, 721, 760, 830, 890, 945, 1024, 1150, 1440]
+
+// Where the map is in each window from a small phone's up, held either way.
+fn expect_clear_anywhere(tab: BrowserTab) -> List<BoundingBox> {
+  var maps = List<BoundingBox>()
+  for width in widths {
+    for height in heights {
+      if max(width, height) < 568 { continue }
+      maps.push(expect_clear_in(tab, width, height))
+
+      // Whatever room it has given up, the column still shows a few controls.
+      expect tab.bounding_box(css(if width < 1150 { ".panels" } else { ".left" })).height >= 100.0
+    }
+  }
+
+  maps
+}
+
+test "in any window, the shortest caption and the longest are clear, and leave the same map" {
+  set_time_limit(10m)
+  has_record = each(true, false)
+  tab = open_panels()
+  tab.set_frame_rate(4)
+  tab.click("New experiment")
+  if not has_record { tab.click("Close the record") }
+  expect caption_of(tab) == "Hurrying on to morning…"
+  maps = expect_clear_anywhere(tab)
+
+  tab.click(Lesson.sunset.title)
+  if not has_record { tab.click("Close the record") }
+  expect becomes_true(60s, () => caption_of(tab).starts_with("The fans that were fooled"))
+  expect expect_clear_anywhere(tab) == maps
 }
