@@ -24,7 +24,7 @@ main {
   position: fixed;
   inset: 0;
   display: grid;
-  grid-template: "left stage right" minmax(0, 1fr) "left tools right" auto "left record record" auto / 20rem minmax(0, 1fr) 19rem;
+  grid-template: "captions stage right" auto "left stage right" minmax(0, 1fr) "left tools right" auto "left record record" auto / 20rem minmax(0, 1fr) 19rem;
   color: #e4e9f7;
   background: none;
 }
@@ -40,8 +40,8 @@ h1 { margin: 0; font-size: 1.75rem; font-weight: 500; letter-spacing: 0.01em; }
 .panel button:hover, .tools button:hover { background: #1b2750; }
 
 /* The map is the largest square that fits on the stage. */
-.stage { grid-area: stage; container-type: size; display: grid; grid-template: "map" 100% / 100%; place-items: center; }
-#map { grid-area: map; position: relative; width: 100cqmin; height: 100cqmin; touch-action: none; user-select: none; cursor: crosshair; }
+.stage { grid-area: stage; container-type: size; display: grid; place-items: center; }
+#map { position: relative; width: 100cqmin; height: 100cqmin; touch-action: none; user-select: none; cursor: crosshair; }
 #map.using-magnet { cursor: grab; }
 #map.using-magnet:active { cursor: grabbing; }
 .cross { display: none; position: absolute; translate: -50% -50%; font-size: 1.6rem; color: white; pointer-events: none; }
@@ -128,18 +128,38 @@ h2 { margin: 0; font-size: 1.2rem; font-weight: 500; }
 .panel .records button { border: 0; }
 .panel .records button:focus { background: #2b3a73; }
 
-.caption { grid-area: map; place-self: end center; z-index: 1; display: flex; align-items: center; gap: 0.5rem; max-width: min(38rem, 96%); margin-bottom: 0.6rem; }
-.caption.showing { padding: 0.55rem 0.5rem 0.55rem 1rem; border: 1px solid var(--line); border-radius: 0.6rem; background: #070c1ee6; }
-.caption.showing:not(:has(button)) { padding-right: 1rem; pointer-events: none; }
-.caption p { margin: 0; font: clamp(0.85rem, 1.3vw, 1.15rem)/1.3 var(--font-heading); color: #f1ecdf; }
+/* A caption heads the column, which gives up the room. It has three lines' height even if it needs
+   less, so that the controls under it keep still through a lesson. */
+.captions { grid-area: captions; display: grid; background: linear-gradient(to right, #040712b0, #04071200); }
+.caption { display: flex; align-items: center; gap: 0.5rem; }
+.caption.showing { min-height: 4.5rem; margin: 0.4rem; padding: 0.4rem 0.4rem 0.4rem 0.8rem; border: 1px solid var(--line); border-radius: 0.6rem; background: #070c1ee6; }
+.caption p { flex: 1; margin: 0; font: 0.85rem/1.3 var(--font-heading); color: #f1ecdf; }
 
-/* A wide, low window has no room under the land, so there a caption lies on the sea to its west. It
-   takes the stage's margin and 5% of the map. With no margin, it fits in the southwest corner. */
-@media (width >= 1150px) and (aspect-ratio >= 3 / 2) {
-  .caption { position: relative; place-self: end start; width: clamp(8.1rem, 50cqw - 45cqmin, 18rem); margin-bottom: 0; }
-  .caption.showing, .caption.showing:not(:has(button)) { padding: 0.4rem 0.45rem; }
-  .caption p { font-size: clamp(0.85rem, max(50cqw - 50cqmin - 5.9rem, 1.85cqmin), 1.15rem); line-height: 1.25; }
-  .caption button { position: absolute; top: calc(100% - 0.3rem); left: 0.45rem; border: 1px solid var(--line); border-radius: 50%; background: #070c1e; }
+/* A stage that's 41rem wide has room for it on the sea, in a place that depends on its shape. */
+@media (width >= 80rem) {
+  .captions { grid-area: stage; container-type: size; z-index: 1; background: none; pointer-events: none; }
+  .caption:has(button) { pointer-events: auto; }
+  .caption.showing { min-height: 0; }
+
+  /* Under the map. */
+  @container (aspect-ratio <= 4 / 5) {
+    .caption { place-self: end center; max-width: 38rem; }
+    .caption p { font-size: clamp(0.85rem, 1.3vw, 1.15rem); }
+  }
+
+  /* In the southwest corner, where the land leaves a fifth of the map's width. */
+  @container (aspect-ratio > 4 / 5) {
+    .caption { position: relative; place-self: end start; width: min(50cqw - 30.3cqmin, 18rem); }
+    .caption.showing { margin: 0; padding: 0.4rem 0.45rem; }
+    .caption p { font-size: clamp(0.85rem, 1.85cqmin, 1.15rem); line-height: 1.25; }
+    .caption button { position: absolute; top: calc(100% - 0.3rem); left: 0.45rem; border: 1px solid var(--line); border-radius: 50%; background: #070c1e; }
+  }
+
+  /* That corner is too low on a small map, so here it takes the stage's margin and 5% of the map. */
+  @container (aspect-ratio >= 3 / 2) {
+    .caption { width: min(50cqw - 45cqmin, 18rem); }
+    .caption p { font-size: clamp(0.85rem, 50cqw - 50cqmin - 5.9rem, 1.15rem); }
+  }
 }
 
 /* The open record is a strip under the map, whose height stays the same as it gains rows. */
@@ -199,8 +219,9 @@ main:has(.record) .bird { gap: 0.55rem; }
 
 /* A narrower window has both panels in one column, with the clock near the top. */
 @media (width < 1150px) {
-  main { grid-template: "panels stage" minmax(0, 1fr) "panels tools" auto / 20rem minmax(0, 1fr); }
+  main { grid-template: "captions stage" auto "panels stage" minmax(0, 1fr) "panels tools" auto / 20rem minmax(0, 1fr); }
   .panels { grid-area: panels; display: flex; flex-direction: column; gap: 1rem; padding: 1.1rem 1.4rem; overflow-y: auto; scrollbar-width: thin; background: #040712a0; }
+  .captions { background: #040712a0; }
   .panel { display: contents; }
   .record { flex: none; grid-template: "title" "plot" "nights" "outcomes" / minmax(0, 1fr); gap: 0.75rem; height: auto; padding: 0.8rem 0 0; border-left: 0; border-radius: 0; background: none; }
   .plot svg { width: 12rem; }
@@ -220,8 +241,12 @@ main:has(.record) .bird { gap: 0.55rem; }
 
 /* A tall window has that column under the map, and so does one with no room for it at the side. */
 @media (width < 1150px) and (orientation: portrait), (width < 560px) {
-  main { grid-template: "stage" min(100vw, 60dvh) "tools" auto "panels" minmax(0, 1fr) / minmax(0, 1fr); }
+  main { --most: 60dvh; grid-template: "stage" min(100vw, var(--most)) "tools" auto "captions" auto "panels" minmax(0, 1fr) / minmax(0, 1fr); }
   .panels { padding-inline: max(1.4rem, 50vw - 15rem); border-top: 1px solid var(--line); }
+  .captions { padding-inline: max(0rem, 50vw - 15.4rem); background: none; }
+
+  /* On a small phone the map gives up some of a caption's room, the same for every caption. */
+  main:has(.caption.showing) { --most: clamp(45dvh, 100dvh - 17.5rem, 60dvh); }
 }
 @media (width < 440px), (width < 780px) and (orientation: landscape) {
   .tools button { gap: 0.25rem; padding-inline: 0.4rem; font-size: 0.78rem; }

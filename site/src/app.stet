@@ -38,7 +38,8 @@ view Page() {
         <Help/>
       </div>
     </div>
-    <Stage><Caption/></Stage>
+    <Stage/>
+    <Caption/>
     <Toolbar/>
     <Tooltips/>
     <ToastList/>

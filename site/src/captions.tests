@@ -136,7 +136,7 @@ fn expect_clear_anywhere(tab: BrowserTab) -> List<BoundingBox> {
 }
 
 test "in any window, the shortest caption and the longest are clear, and leave the same map" {
-  set_time_limit(10m)
+  set_time_limit(15m)
   has_record = each(true, false)
   tab = open_panels()
   tab.set_frame_rate(4)

@@ -31,12 +31,14 @@ live caption: Text? = if state.showing is some(showing) {
 }
 
 pub view Caption() {
-  <div class="caption" class.showing={@caption is not none}>
-    <p role="status">{@caption else ""}</p>
-    if state.showing is not none {
-      <button class="icon ghost small" aria-label="End the lesson" on.click={state.end_lesson()}>
-        <Icon name={icons.x}/>
-      </button>
-    }
+  <div class="captions">
+    <div class="caption" class.showing={@caption is not none}>
+      <p role="status">{@caption else ""}</p>
+      if state.showing is not none {
+        <button class="icon ghost small" aria-label="End the lesson" on.click={state.end_lesson()}>
+          <Icon name={icons.x}/>
+        </button>
+      }
+    </div>
   </div>
 }

@@ -63,7 +63,7 @@ fn use_tool(at: Vec2) {
   }
 }
 
-pub view Stage(children: view()) {
+pub view Stage() {
   var is_pressed = false
 
   <div class="stage">
@@ -89,7 +89,6 @@ pub view Stage(children: view()) {
       <Labels/>
       <Label class="cross" aria-hidden="true" at={@cross}><Icon name={icons.crosshair}/></Label>
     </div>
-    children()
   </div>
 }
 
