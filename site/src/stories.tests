@@ -1,7 +1,7 @@
 // The panel's sentence about the followed bird, as the viewer reads it.
 import shading { Vec2, vec2 }
 import test_tabs { BrowserTab, css }
-import ./helpers { drag, play_for, set_up, world_after }
+import ./helpers { clock_of, drag, play_for, set_up, world_after }
 import ./world/tricks { Tricks }
 
 with test_tabs
@@ -46,4 +46,25 @@ test "stars that are turned right round are blamed, whichever way they pull" {
     world.travelers.first_where(one => one.id == 564)?.at() else panic("it's flying"),
   )
   expect story_of(tab) == "Misled by a trick on the stars, it puts south 95° too far west."
+}
+
+test "a bird that has come down far from any stop isn't said to be near one" {
+  set_time_limit(3m)
+  tab = set_up()
+  play_for(tab, 43s)
+  follow(tab, 621, vec2(918, 544))
+  expect tab.texts(css(".fat span"))[0] == "437 units"
+  expect story_of(tab) == "Feeding far from any named stop."
+  play_for(tab, 4900ms)
+  expect clock_of(tab) == "Day 10, night" and story_of(tab) == "Waiting to leave."
+}
+
+test "a bird that's full is resting, and not feeding" {
+  set_time_limit(3m)
+  tab = set_up()
+  expect story_of(tab) == "Feeding near Tern Head."
+  tab.press("g")
+  expect story_of(tab) == "Resting near Tern Head."
+  play_for(tab, 7900ms)
+  expect clock_of(tab) == "Day 8, night" and story_of(tab) == "Waiting to leave Tern Head."
 }
