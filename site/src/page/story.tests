@@ -225,3 +225,37 @@ test "with any two tricks against any corrections, what's blamed pulls the way t
     }
   }
 }
+
+// A false sunset scatters the flocks, and meals fill some of them early in the day.
+test "on the ground, a story names just the stop that's within 32 miles, and feeding is a gain" {
+  set_time_limit(3m)
+  var world = Migration(), stories = Set<Text>()
+  for tick in 0..1200 by 7 {
+    _ = at(edit world, tick + 1, tricks: Tricks { sunset: 50 })
+    if tick % 5 == 0 { world.feed(tick % 3) }
+    next = migration.after_step(world, Tricks {}) else panic("a tick ends")
+    for one in world.travelers.filter(one => not one.is_flying()) {
+      report = Report.on(one, world, Tricks {})
+      if report.conditions.phase == :dusk { continue }
+      story = tell(report)
+      for stop in stops.all {
+        expect story.contains(stop.name) == ((stop.at - one.at()).length() <= 32)
+      }
+
+      later = next.travelers.first_where(other => other.id == one.id) else panic("it's young")
+      expect story.starts_with("Feeding") == (later.bird.body.fat > one.bird.body.fat)
+      stories.add(story.replace(stops.nearest(one.at()).name, "X"))
+    }
+  }
+
+  expect stories.keys().sorted() == [
+    "Feeding far from any named stop.",
+    "Feeding near X.",
+    "Resting far from any named stop.",
+    "Resting near X.",
+    "Too lean to fly. Waiting far from any named stop.",
+    "Too lean to fly. Waiting near X.",
+    "Waiting to leave X.",
+    "Waiting to leave.",
+  ]
+}
