@@ -33,14 +33,14 @@ pub fn tell(report: Report) -> Text {
   if traveler.bird.seeks_land(report.conditions.phase) { return "Looking for somewhere to land." }
   if traveler.is_flying() { return in_flight(report) }
 
-  place = stops.nearest(traveler.at()).name
+  name = stops.near(traveler.at())?.name
+  place = if name is some(stop) { "near {stop}" } else { "far from any named stop" }
   match report.conditions.phase {
-    :dawn => "Resting near {place}."
-    :day => "Feeding near {place}."
+    :day if traveler.bird.would_eat() => "Feeding {place}."
+    :dawn | :day => "Resting {place}."
     :dusk => at_dusk(report)
-    :night if traveler.bird.body.fat < bird.fat_to_depart =>
-      "Too lean to fly. Waiting near {place}."
-    :night => "Waiting to leave {place}."
+    :night if traveler.bird.body.fat < bird.fat_to_depart => "Too lean to fly. Waiting {place}."
+    :night => if name is some(stop) { "Waiting to leave {stop}." } else { "Waiting to leave." }
   }
 }
 

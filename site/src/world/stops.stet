@@ -53,6 +53,12 @@ pub fn nearest(at: Vec2) -> Stop {
   all.min_by(stop => (stop.at - at).length_squared()) else panic("the continent has stops")
 }
 
+// The stop that's near enough to feed a bird here, and to give the place its name.
+pub fn near(at: Vec2) -> Stop? {
+  stop = nearest(at)
+  if (stop.at - at).length() < 2 * radius { stop } else { none }
+}
+
 // Places just inland, about 20 miles apart all round the coast, in order from north to south.
 pub const shores: List<Vec2> = List
   .filled_by(75 * 75, k => vec2(F32(k % 75), F32(k / 75)) * 20)
@@ -94,6 +100,6 @@ fn detour(from: Vec2, to: Vec2) -> F32 { (to - from).length() + max(from.y - to.
 
 // The units of fat that a bird can gain here in each tick of the day.
 pub fn food_at(at: Vec2) -> u8 {
-  if (nearest(at).at - at).length() < 2 * radius { return 9 }
+  if near(at) is not none { return 9 }
   u8((3 + continent.lushness(at) * 4).to_int_clamped(3, 6))
 }
