@@ -4,7 +4,7 @@ import test_tabs { BrowserTab, TestColor, css, open_blank_tab, wait }
 import ./draw/chart
 import ./draw/dome
 import ./draw/light { Light, heading }
-import ./helpers { dial_pixel, drag, followed_in, world_after }
+import ./helpers { calm_world_at, clock_of, dial_pixel, drag, followed_in, use_tool, world_after }
 import ./page/state
 import ./rules/angle
 import ./world/continent
@@ -111,9 +111,7 @@ test "twins are gray rings at the ends of dashed trails, which go when their exp
   (desert, gulf) = (map_color(tab, 680.0, 840.0), map_color(tab, 1040.0, 850.0))
   expect desert.r > gulf.r + 5
 
-  var honest = world_after(2)
-  honest.weather.set_changeable(false)
-  while honest.tick < 1561 { honest.step(Tricks {}) }
+  honest = calm_world_at(1561, begun_after: 2)
   leader = honest.members_of(7).max_by(one => one.at().y) else panic("there are twins")
   outermost = honest.members_of(7).max_by(one => one.at().x) else panic("there are twins")
   path = honest.trails.sheets
@@ -251,7 +249,7 @@ test "the world outlives the GPU, and is drawn again when that comes back" {
   tab.set_gpu_drawing(false)
   tab.lose_gpu(missing_for: 1s)
   skip(tab, 5s)
-  expect tab.texts(css(".clock h2")) == ["Day 8, daylight"]
+  expect clock_of(tab) == "Day 8, daylight"
   trail = color_of(tab, stops.nesting_grounds[2].at + vec2(0, 40))
   expect trail.b > 130 and trail.b > trail.r + 40
 }
@@ -273,8 +271,7 @@ test "painted on the open sea, haze is golden, cloud is pale blue and an aurora 
   places = [vec2(100, 1420), vec2(1420, 1420), vec2(1430, 80)]
   for k, tool in ["Haze", "Cloud", "Aurora"] {
     expect brightness(tint(tab, places[k])) < 80
-    tab.click(tool)
-    drag(tab, places[k], places[k])
+    use_tool(tab, tool, at: places[k])
   }
 
   skip(tab, 0s)
@@ -302,8 +299,7 @@ test "each kind of weather is drawn out to the edge that the birds go by, and fa
   tab.set_gpu_drawing(false)
   var weather = Weather(false)
   for k, tool in ["Haze", "Cloud", "Aurora"] {
-    tab.click(tool)
-    drag(tab, middles[k], middles[k])
+    use_tool(tab, tool, at: middles[k])
     weather.paint(Kind.all[k], middles[k])
   }
 
@@ -372,16 +368,14 @@ test "the dial shows the sun, the pole star and a needle for each cue that the b
 
   tab.type("Slide the sunset", "90")
   tab.type("Rotate the stars", "90")
-  tab.click("Aurora")
-  drag(tab, followed.at(), followed.at())
+  use_tool(tab, "Aurora", at: followed.at())
   skip(tab, 0s)
   expect is_violet(dial_color(tab, stars.perpendicular() * 0.44))
   expect not is_green(dial_color(tab, field * 0.38))
   expect is_amber(dial_color(tab, vec2(0, -1))) and not is_amber(dial_color(tab, vec2(-1, 0)))
   expect brightness(dial_color(tab, dome.pole_star.perpendicular())) > 600
 
-  tab.click("Cloud")
-  drag(tab, followed.at(), followed.at())
+  use_tool(tab, "Cloud", at: followed.at())
   skip(tab, 0s)
   expect not is_violet(dial_color(tab, stars.perpendicular() * 0.44))
   expect brightness(dial_color(tab, dome.pole_star.perpendicular())) < 500

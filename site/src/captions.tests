@@ -1,7 +1,7 @@
 // Where the captions lie.
 import shading { vec2 }
 import test_tabs { BoundingBox, BrowserTab, becomes_true, css, role, wait }
-import ./helpers { caption_of, open_panels, wait_for_pause }
+import ./helpers { caption_of, is_within, open_panels, wait_for_pause }
 import ./page/lessons { Lesson }
 import ./world/continent
 
@@ -22,13 +22,6 @@ fn covers_land(box: BoundingBox, map: BoundingBox) -> Bool {
   }
 
   false
-}
-
-fn is_within(box: BoundingBox, frame: BoundingBox) -> Bool {
-  box.x >= frame.x
-    and box.y >= frame.y
-    and box.x + box.width <= frame.x + frame.width
-    and box.y + box.height <= frame.y + frame.height
 }
 
 // Expects the caption to be whole, in view and clear of the land and the controls, in a window of

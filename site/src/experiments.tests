@@ -2,7 +2,8 @@
 import shading { vec2 }
 import test_tabs { BrowserTab, css, open_blank_tab, role, wait }
 import ./helpers {
-  caption_of, clock_of, drag, is_paused, open_panels, set_up, tab_to, wait_for_pause, world_after,
+  calm_world_at, caption_of, clock_of, fat_of, is_paused, is_within, open_panels, rows_of, set_up,
+  tab_to, tern_head, text_of, use_tool, wait_for_pause,
 }
 import ./page/lessons { Lesson }
 import ./world/tricks { Magnet, Tricks }
@@ -26,7 +27,7 @@ test "a new experiment removes the tricks, hurries to morning, and pauses on the
 
   // However many ticks the last frame was due, the flock has had just one.
   wait(5s)
-  expect tab.texts(css(".fat span")) == ["9 units", "9 gained", "0 miles flown"]
+  expect fat_of(tab) == ["9 units", "9 gained", "0 miles flown"]
 
   tab.click("Play")
   wait(3s)
@@ -97,27 +98,7 @@ test "a new experiment ends a lesson, and ending a lesson's experiment doesn't" 
 
 // ## The record
 
-const tern_head = vec2(900, 170)
-
-fn use_tool(tab: BrowserTab, tool: Str, at: shading.Vec2 = tern_head) {
-  tab.click(role(:button, tool))
-  drag(tab, at, at)
-}
-
-fn title_of(tab: BrowserTab) -> Text { tab.texts(css(".record h2")).join("") }
-
-// `birds` and `twins` are how many are flying, their mean and their agreement.
-data ShownRow { birds: List<Text>, twins: List<Text>, bend: Text, tricks: List<Text> }
-
-// From the first night on.
-fn rows_of(tab: BrowserTab) -> List<ShownRow> {
-  cells = tab.texts(css(".nights [data-heading]"))
-  List.filled_by(cells.size / 10, k => {
-    row = cells[cells.size - 10 * (k + 1)..]
-    expect row[0] == "{k + 1}"
-    ShownRow { birds: row[1..4], twins: row[4..7], bend: row[7], tricks: row[8..10] }
-  })
-}
+fn title_of(tab: BrowserTab) -> Text { text_of(tab, ".record h2") }
 
 fn birds_outcomes(tab: BrowserTab) -> List<Text> { tab.texts(css(".outcomes td:nth-child(2)")) }
 
@@ -244,15 +225,8 @@ test "the page's tally is that of a world with no twins" {
   wait(50s)
   expect twins_outcomes(tab)[1] == "80"
 
-  var world = world_after(1)
-  world.weather.set_changeable(false)
-  while world.tick < 1401 + 2000 {
-    is_set = 1401 <= world.tick < 1480
-    world.step(
-      if is_set { Tricks { magnet: Magnet { at: tern_head, turn: 120 } } } else { Tricks {} }
-    )
-  }
-
+  magnet = Magnet { at: tern_head, turn: 120 }
+  world = calm_world_at(1401 + 2000, one_dusk: Tricks { magnet })
   tally = world.tally
   expect tab.texts(css(".tally dd"))
     == [world.travelers.size, tally.arrived, tally.stayed, tally.drowned].map(n => n.with_commas())
@@ -341,13 +315,6 @@ test "the plot follows the newest row, except while one is picked" {
   expect_plot_of(tab, 3)
 }
 
-fn is_within(box: test_tabs.BoundingBox, frame: test_tabs.BoundingBox) -> Bool {
-  box.x >= frame.x - 1.0
-    and box.y >= frame.y - 1.0
-    and box.x + box.width <= frame.x + frame.width + 1.0
-    and box.y + box.height <= frame.y + frame.height + 1.0
-}
-
 test "the longest record fits a phone, and at 1440 by 900 it's in view with the map" {
   set_time_limit(5m)
   tab = set_up()
@@ -362,8 +329,11 @@ test "the longest record fits a phone, and at 1440 by 900 it's in view with the 
   [map, plot, nights, newest, outcomes] = [
     "#map", ".plot", ".nights", ".nights tbody tr", ".outcomes",
   ].map(selector => tab.bounding_boxes(css(selector))[0]) else panic("there are five")
-  for box in [map, plot, nights, outcomes] { expect is_within(box, tab.bounding_box(css("main"))) }
-  expect is_within(newest, nights) and map.width >= 600.0
+  for box in [map, plot, nights, outcomes] {
+    expect is_within(box, tab.bounding_box(css("main")), slack: 1.0)
+  }
+
+  expect is_within(newest, nights, slack: 1.0) and map.width >= 600.0
   expect not map.overlaps(tab.bounding_box(css(".record"))) and not plot.overlaps(nights)
 
   for (width, height) in [(320, 640), (390, 800), (800, 390)] {
@@ -510,7 +480,7 @@ test "an experiment can be set up, read, copied and ended by touch on a phone" {
   wait_for_pause(tab)
 
   side = tab.bounding_box(css("#map")).width
-  tab.finger_down(css("#map"), side * 900.0 / 1500.0, side * 170.0 / 1500.0)
+  tab.finger_down(css("#map"), side * F64(tern_head.x) / 1500.0, side * F64(tern_head.y) / 1500.0)
   tab.finger_up()
   tab.tap(role(:button, "Fast forward"))
   wait(9s)

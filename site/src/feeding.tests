@@ -2,12 +2,11 @@
 import shading { vec2 }
 import test_tabs { BrowserTab, css, role, wait }
 import ./helpers {
-  clock_of, drag, is_paused, open_panels, play_for, scroll_to, set_up, set_up_on_phone, tab_to,
+  bird_of, clock_of, fat_of, is_paused, open_panels, pace_of, play_for, rows_of, scroll_to, set_up,
+  set_up_on_phone, story_of, tab_to, use_tool,
 }
 
 with test_tabs
-
-fn fat_of(tab: BrowserTab) -> List<Text> { tab.texts(css(".fat span")) }
 
 fn compasses_of(tab: BrowserTab) -> List<Text> { tab.texts(css(".gauge:not(.fat)")) }
 
@@ -21,7 +20,7 @@ fn notes_of(tab: BrowserTab) -> List<Text> {
 fn at_the_nest() -> BrowserTab {
   tab = set_up()
   tab.click("End experiment")
-  expect tab.texts(css(".bird h2")) == ["Bird 609 fledged on day 8"]
+  expect bird_of(tab) == "Bird 609 fledged on day 8"
   expect fat_of(tab) == ["9 units", "9 gained", "0 miles flown"]
   tab
 }
@@ -85,12 +84,27 @@ test "a meal changes no correction that a magnet teaches, and isn't removed with
   set_time_limit(3m)
   (is_fed, fat) = each((true, "480 units"), (false, "360 units"))
   tab = at_the_nest()
-  drag(tab, vec2(900, 170), vec2(900, 170))
+  use_tool(tab, "Magnet")
   if is_fed { tab.click("Feed the flock") }
   play_for(tab, 7900ms)
   expect tab.texts(css(".gauge.cue-field .large")) == ["correction −74°"]
   tab.click("Remove tricks")
   expect fat_of(tab)[0] == fat
+}
+
+// Plays on, feeds the flock in every tick when it can be fed, and returns the notes.
+fn feed_until_second_dusk(tab: BrowserTab) -> List<Text> {
+  tab.click("Play")
+  var notes = List<Text>()
+  while clock_of(tab) != "Day 9, dusk" {
+    wait(100ms)
+    if tab.is_disabled("Feed the flock") { continue }
+    tab.press("g")
+    notes.extend(notes_of(tab))
+    tab.press_in("Dismiss", "enter")
+  }
+
+  notes
 }
 
 test "a flock in the air can't be fed, and each bird is counted once as it lands" {
@@ -102,16 +116,7 @@ test "a flock in the air can't be fed, and each bird is counted once as it lands
   expect tab.is_disabled("Feed the flock") and notes_of(tab).is_empty()
   expect fat_of(tab) == in_flight
 
-  tab.click("Play")
-  var notes = List<Text>()
-  while clock_of(tab) != "Day 9, dusk" {
-    wait(100ms)
-    if tab.is_disabled("Feed the flock") { continue }
-    tab.press("g")
-    notes.extend(notes_of(tab))
-    tab.press_in("Dismiss", "enter")
-  }
-
+  notes = feed_until_second_dusk(tab)
   expect notes.has("Fed 1 bird.")
   expect notes.sum(note => note.words().list()[1].to_int() else panic("it has a count")) == 80
 }
@@ -121,7 +126,7 @@ test "birds that sit the night out can be fed, though the followed one is flying
   tab = at_the_nest()
   play_for(tab, 32400ms)
   in_flight = fat_of(tab)
-  expect clock_of(tab) == "Day 9, night" and tab.has_text(css(".story"), "Flying south")
+  expect clock_of(tab) == "Day 9, night" and story_of(tab).contains("Flying south")
   tab.press("g")
   expect notes_of(tab) == ["Fed 9 birds."] and tab.is_disabled("Feed the flock")
   expect fat_of(tab) == in_flight
@@ -137,10 +142,9 @@ test "the same press feeds the twins, whether or not a trick has put every real 
   tab.press("g")
   expect notes_of(tab) == [note] and tab.is_disabled("Feed the flock")
 
-  // The newest row is first, with how many birds are flying and their mean, and then the twins'.
   play_for(tab, 3s)
-  row = tab.texts(css(".nights [data-heading]"))
-  expect row[..3] == ["2", "80", birds] and row[4..6] == ["80", "+3°"]
+  [_, second] = rows_of(tab) else panic("two midnights have passed")
+  expect second.birds[..2] == ["80", birds] and second.twins[..2] == ["80", "+3°"]
 }
 
 test "a twin that lands while every real bird is full or flying is fed and counted by itself" {
@@ -148,17 +152,7 @@ test "a twin that lands while every real bird is full or flying is fed and count
   tab = set_up()
   tab.type("Slide the sunset", "-90")
   play_for(tab, 16900ms)
-  tab.click("Play")
-  var notes = List<Text>()
-  while clock_of(tab) != "Day 9, dusk" {
-    wait(100ms)
-    if tab.is_disabled("Feed the flock") { continue }
-    tab.press("g")
-    notes.extend(notes_of(tab))
-    tab.press_in("Dismiss", "enter")
-  }
-
-  expect notes.has("Fed 1 twin.")
+  expect feed_until_second_dusk(tab).has("Fed 1 twin.")
 }
 
 test "a meal leaves the pace, a lesson and its trick as they were" {
@@ -170,7 +164,7 @@ test "a meal leaves the pace, a lesson and its trick as they were" {
   tab.click(role(:button, pace))
   tab.press("g")
   expect notes_of(tab) == ["Fed 80 birds."]
-  expect tab.attribute(role(:button, pace), "aria-pressed") == "true"
+  expect pace_of(tab) == pace
   expect tab.is_visible("End the lesson") and tab.value("Slide the sunset") == "45"
 }
 

@@ -1,7 +1,10 @@
 // The page's text and controls.
 import shading { Vec2, vec2 }
 import test_tabs { BrowserTab, becomes_true, css, open_blank_tab, open_tab, role, wait }
-import ./helpers { dial_pixel, drag, followed_in, open_panels, world_after }
+import ./helpers {
+  bird_of, clock_of, dial_pixel, drag, fat_of, followed_in, is_paused, open_panels, pace_of,
+  sliders_of, story_of, use_tool, world_after,
+}
 import ./page/lessons { Lesson }
 import ./page/words
 import ./rules/angle
@@ -18,26 +21,26 @@ test "the sliders show their tricks, until those are removed" {
   tab = open_tab("/")
   tab.type("Slide the sunset", "-40")
   tab.type("Rotate the stars", "75")
-  expect tab.texts(css(".slider .number")) == ["−40°", "+75°", "+120°"]
+  expect sliders_of(tab) == "−40° +75° +120°"
 
   tab.click("Remove tricks")
-  expect tab.texts(css(".slider .number")) == ["0°", "0°", "+120°"]
+  expect sliders_of(tab) == "0° 0° +120°"
   expect tab.is_disabled("Remove tricks")
 }
 
 test "the clock follows the day, at the pace that's chosen" {
   tab = open_panels()
-  expect tab.texts(css(".clock h2")) == ["Day 7, night"]
+  expect clock_of(tab) == "Day 7, night"
   wait(2s)
-  expect tab.texts(css(".clock h2")) == ["Day 7, dawn"]
+  expect clock_of(tab) == "Day 7, dawn"
 
   tab.click("Pause")
   wait(10s)
-  expect tab.texts(css(".clock h2")) == ["Day 7, dawn"]
+  expect clock_of(tab) == "Day 7, dawn"
 
   tab.click("Fast forward")
   wait(2s)
-  expect tab.texts(css(".clock h2")) == ["Day 8, dusk"]
+  expect clock_of(tab) == "Day 8, dusk"
   expect tab.is_visible("Birds are comparing their compasses.")
 }
 
@@ -46,7 +49,7 @@ test "the page opens paused for someone who wants less motion" {
   tab = open_blank_tab()
   tab.set_reduced_motion(true)
   tab.visit("/")
-  expect tab.attribute("Pause", "aria-pressed") == "true"
+  expect is_paused(tab)
 }
 
 test "the tally accounts for all seven flocks" {
@@ -61,9 +64,9 @@ test "the tally accounts for all seven flocks" {
 
 test "the page opens on a bird that the magnet has misled" {
   tab = open_panels()
-  expect tab.has_text(css(".story"), "A false correction to the field puts its south")
+  expect story_of(tab).contains("A false correction to the field puts its south")
   wait(700ms)  // It's now out of the magnet's reach.
-  expect tab.has_text(css(".story"), "a false correction puts its south")
+  expect story_of(tab).contains("a false correction puts its south")
   expect tab.count(css(".gauge.cue-field .large")) == 1
 }
 
@@ -72,15 +75,14 @@ test "the panel gives the figures of the bird that's picked" {
   tab = open_panels()
   tab.click("Pause")
   picked = world_after(1).travelers.max_by(one => one.at().x) else panic("there are birds")
-  tab.click("Follow")
-  drag(tab, picked.at(), picked.at())
+  use_tool(tab, "Follow", at: picked.at())
 
   (body, field) = (picked.bird.body, picked.bird.mind.compass(:field))
   correction = words.signed(angle.to_degrees(field.correction))
-  expect tab.texts(css(".bird h2")) == ["Bird {picked.id + 1} fledged on day {picked.flock + 1}"]
+  expect bird_of(tab) == "Bird {picked.id + 1} fledged on day {picked.flock + 1}"
   expect tab.texts(css(".gauge.cue-field span"))
     == ["sensed", "trust {field.trust / 10}%", "correction {correction}"]
-  expect tab.texts(css(".fat span")) == [
+  expect fat_of(tab) == [
     "{body.fat} units",
     "{(body.fat + body.miles_flown).with_commas()} gained",
     "{body.miles_flown.with_commas()} miles flown",
@@ -93,7 +95,7 @@ test "a correction outlasts the trick that taught it, and the dusk after it" {
   learned = tab.texts(css(".gauge.cue-field .large"))
   tab.click("Remove tricks")
   wait(7s)
-  expect tab.texts(css(".clock h2")) == ["Day 8, daylight"]
+  expect clock_of(tab) == "Day 8, daylight"
   expect learned.size == 1 and tab.texts(css(".gauge.cue-field .large")) == learned
 
   wait(5s)
@@ -107,12 +109,10 @@ test "a correction outlasts the trick that taught it, and the dusk after it" {
 test "when the followed bird arrives, the page takes up another" {
   set_time_limit(3m)
   tab = open_panels()
-  tab.click("Follow")
-  drag(tab, vec2(820, 1400), vec2(820, 1400))
-  first = tab.texts(css(".bird h2"))
+  use_tool(tab, "Follow", at: vec2(820, 1400))
+  first = bird_of(tab)
   wait(9s)
-  next = tab.texts(css(".bird h2"))
-  expect next.size == 1 and next != first
+  expect bird_of(tab) != first
 }
 
 fn drag_sky(tab: BrowserTab, path: [Vec2]) {
@@ -130,11 +130,11 @@ test "the sun slides along the dial's horizon, and the stars turn with the point
   tab = open_panels()
   drag_sky(tab, [vec2(-1, 0), vec2(-0.7, -0.7)])
   drag_sky(tab, [vec2(0, -0.6), vec2(0.6, 0)])
-  expect tab.texts(css(".slider .number")) == ["+45°", "+90°", "+120°"]
+  expect sliders_of(tab) == "+45° +90° +120°"
 
   drag_sky(tab, [vec2(-0.7, -0.7), vec2(0.7, 0.7)])
   drag_sky(tab, [vec2(0, 0.6), vec2(-0.5, -0.5)])
-  expect tab.texts(css(".slider .number")) == ["−90°", "−135°", "+120°"]
+  expect sliders_of(tab) == "−90° −135° +120°"
 }
 
 test "a stop's name is written where the stop is" {
@@ -163,10 +163,10 @@ test "a lesson plays its trick, tells its story, and leaves the world as it foun
 
   wait(2s)
   expect tab.texts(role(:status)) == ["Today the sun will set in the wrong place."]
-  expect tab.value("Slide the sunset") == "45" and tab.has_text(css(".story"), "Tern Head")
+  expect tab.value("Slide the sunset") == "45" and story_of(tab).contains("Tern Head")
 
   wait(15s)
-  expect tab.value("Slide the sunset") == "0" and tab.has_text(css(".story"), "false correction")
+  expect tab.value("Slide the sunset") == "0" and story_of(tab).contains("false correction")
 
   wait(70s)
   expect not tab.is_visible("End the lesson") and tab.is_checked("Weather")
@@ -178,9 +178,9 @@ test "on a lesson's second night, the caption and the panel both blame yesterday
   tab.set_frame_rate(4)
   tab.click(each("A magnet at dusk", "A false sunset"))
   wait(48s)
-  expect tab.texts(css(".clock h2")) == ["Day 9, night"]
+  expect clock_of(tab) == "Day 9, night"
   expect tab.has_text(role(:status), "This is yesterday's correction")
-  expect tab.has_text(css(".story"), "The cues are true, but a false correction")
+  expect story_of(tab).contains("The cues are true, but a false correction")
 
   wait(29s)
   expect tab.has_text(role(:status), "nearly recovered")
@@ -205,7 +205,7 @@ test "a lesson follows one of its own fledglings, though misled birds have stray
   wait(35s)
   tab.click("A turned sky")
   wait(2s)
-  expect tab.texts(css(".clock h2")) == ["Day 15, daylight"]
+  expect clock_of(tab) == "Day 15, daylight"
   expect tab.texts(css(".bird small")) == ["fledged on day 15"]
 }
 
@@ -324,19 +324,19 @@ test "ending any lesson takes back its own trick, and keeps whatever the viewer 
 test "the keys pause the world, pick a flock, and put the magnet under it" {
   tab = open_panels()
   tab.press("p")
-  expect tab.attribute("Pause", "aria-pressed") == "true"
+  expect is_paused(tab)
   tab.press("r")
   expect tab.is_disabled("Remove tricks")
 
   expect tab.texts(css(".bird small")) == ["fledged on day 5"]
   tab.press("n")
   expect tab.texts(css(".bird small")) == ["fledged on day 4"]
-  expect tab.has_text(css(".story"), "Flying south")
+  expect story_of(tab).contains("Flying south")
   tab.press("m")
-  expect tab.has_text(css(".story"), "Misled by a trick on the field")
+  expect story_of(tab).contains("Misled by a trick on the field")
 
   tab.press("f")
-  expect tab.attribute("Fast forward", "aria-pressed") == "true"
+  expect pace_of(tab) == "Fast forward"
 }
 
 test "someone with only a keyboard can paint an aurora over the followed bird" {
@@ -380,8 +380,7 @@ fn after_using(tool: Str, hand: Hand, world: Migration, east: Int, south: Int) -
   }
 
   at_once = tab.texts(css(".bird"))
-  tab.click("Follow")
-  drag(tab, place, place)
+  use_tool(tab, "Follow", at: place)
   said = at_once + tab.texts(css(".bird"))
   tab.close()
   said

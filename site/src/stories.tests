@@ -1,23 +1,20 @@
 // The panel's sentence about the followed bird, as the viewer reads it.
 import shading { Vec2, vec2 }
 import test_tabs { BrowserTab, css }
-import ./helpers { clock_of, drag, play_for, set_up, world_after }
+import ./helpers { bird_of, calm_world_at, clock_of, fat_of, play_for, set_up, story_of, use_tool }
 import ./world/tricks { Tricks }
 
 with test_tabs
 
-fn story_of(tab: BrowserTab) -> Text { tab.texts(css(".story")).join("") }
-
 fn follow(tab: BrowserTab, number: Int, at: Vec2) {
-  tab.click("Follow")
-  drag(tab, at, at)
-  expect tab.texts(css(".bird h2")) == ["Bird {number} fledged on day 8"]
+  use_tool(tab, "Follow", at: at)
+  expect bird_of(tab) == "Bird {number} fledged on day 8"
 }
 
 test "stars that pull west are blamed once they beat a correction that pulls east" {
   set_time_limit(3m)
   tab = set_up()
-  drag(tab, vec2(900, 170), vec2(900, 170))
+  use_tool(tab, "Magnet")
   play_for(tab, 12400ms)
   follow(tab, 635, vec2(908, 259))
   for (stars, story) in [
@@ -37,14 +34,8 @@ test "stars that are turned right round are blamed, whichever way they pull" {
   tab.type("Rotate the stars", "180")
   expect story_of(tab) == "Misled by a trick on the stars, it puts south 84° too far east."
 
-  var world = world_after(1)
-  world.weather.set_changeable(false)
-  while world.tick < 1525 { world.step(Tricks {}) }
-  follow(
-    tab,
-    565,
-    world.travelers.first_where(one => one.id == 564)?.at() else panic("it's flying"),
-  )
+  other = calm_world_at(1525).travelers.first_where(one => one.id == 564) else panic("it's flying")
+  follow(tab, 565, other.at())
   expect story_of(tab) == "Misled by a trick on the stars, it puts south 95° too far west."
 }
 
@@ -53,7 +44,7 @@ test "a bird that has come down far from any stop isn't said to be near one" {
   tab = set_up()
   play_for(tab, 43s)
   follow(tab, 621, vec2(918, 544))
-  expect tab.texts(css(".fat span"))[0] == "437 units"
+  expect fat_of(tab)[0] == "437 units"
   expect story_of(tab) == "Feeding far from any named stop."
   play_for(tab, 4900ms)
   expect clock_of(tab) == "Day 10, night" and story_of(tab) == "Waiting to leave."

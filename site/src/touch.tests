@@ -1,14 +1,12 @@
 // What a finger does in a phone's column, where it may mean to scroll or to work a control.
 import shading { vec2 }
 import test_tabs { BoundingBox, BrowserTab, css, role, wait }
-import ./helpers { dial_pixel, scroll_to, set_up_on_phone }
+import ./helpers { dial_pixel, rows_of, scroll_to, set_up_on_phone, sliders_of }
 
 with test_tabs
 
 const dial = css("#dial")
 const page = css("main")
-
-fn sliders_of(tab: BrowserTab) -> Text { tab.texts(css(".slider .number")).join(" ") }
 
 // Moves a finger from a point of an element, and returns how far down that has scrolled the
 // element.
@@ -32,7 +30,8 @@ test "a swipe down from a slider, on the way back to Play, scrolls and plays no 
 
   tab.tap(role(:button, "Play"))
   wait(13s)
-  expect tab.texts(css(".nights [data-heading]"))[7..] == ["0°", "none", "none"]
+  [first] = rows_of(tab) else panic("one midnight has passed")
+  expect first.bend == "0°" and first.tricks == ["none", "none"]
 }
 
 test "a swipe up from the dial scrolls, and doesn't turn the stars" {
@@ -122,7 +121,7 @@ test "after a scroll from a slider or the dial, the keys, the mouse and a tap st
 // ## Any swipe
 
 // All that the page says, and what's in each of its fields.
-fn settings_of(tab: BrowserTab) -> (Text, List<Text>, List<Bool>) {
+fn snapshot_of(tab: BrowserTab) -> (Text, List<Text>, List<Bool>) {
   (
     tab.texts(css(".panel, .record")).join(" "),
     ["Slide the sunset", "Rotate the stars", "Turn the magnet"].map(slider => tab.value(slider)),
@@ -147,16 +146,16 @@ fn bring_up(tab: BrowserTab, control: Int, part: (F64, F64)) -> (F64, F64) {
 
 // A real finger creeps before it gets going, and seldom goes straight.
 fn expect_only_scrolling(tab: BrowserTab, from: (F64, F64), slant: F64, down: F64) {
-  (settings, top) = (settings_of(tab), tab.bounding_box(css("h1")).y)
+  (before, top) = (snapshot_of(tab), tab.bounding_box(css("h1")).y)
   tab.finger_down(page, from.0, from.1)
   for pixels in [4.0, 12.0, 80.0] {
-    expect settings_of(tab) == settings
+    expect snapshot_of(tab) == before
     tab.finger_move(page, from.0 + pixels * slant, from.1 + pixels * down)
   }
 
   tab.finger_up()
   wait(1s)
-  expect settings_of(tab) == settings and (tab.bounding_box(css("h1")).y - top) * down > 30.0
+  expect snapshot_of(tab) == before and (tab.bounding_box(css("h1")).y - top) * down > 30.0
 }
 
 test "a swipe up or down from any control scrolls, and changes nothing even for a moment" {
@@ -178,12 +177,12 @@ test "a second finger that lands on a control while the column scrolls changes n
     each(("Rotate the stars", 280.0, 12.0), (dial, 20.0, 140.0), (dial, 200.0, 200.0))
   tab = set_up_on_phone()
   scroll_to(tab, target, 100.0)
-  settings = settings_of(tab)
+  before = snapshot_of(tab)
   tab.finger_down(page, 10.0, 700.0)
   tab.finger_move(page, 10.0, 650.0)
   tab.finger_down(target, x, y, finger: 2)
   tab.finger_move(target, x + 40.0, y - 10.0, finger: 2)
-  expect settings_of(tab) == settings
+  expect snapshot_of(tab) == before
   for finger in [2, 1] { tab.finger_up(finger: finger) }
-  expect settings_of(tab) == settings
+  expect snapshot_of(tab) == before
 }
