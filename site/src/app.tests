@@ -1,4 +1,4 @@
-// What the GPU draws. The page's text and controls are tested in panels.tests.
+// What the GPU draws. The other tests in this folder read the page's text and work its controls.
 import shading { Vec2, direction, rgba, vec2 }
 import test_tabs { BrowserTab, TestColor, css, open_blank_tab, wait }
 import ./draw/chart
