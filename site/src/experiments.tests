@@ -2,8 +2,8 @@
 import shading { vec2 }
 import test_tabs { BrowserTab, css, open_blank_tab, role, wait }
 import ./helpers {
-  calm_world_at, caption_of, clock_of, fat_of, is_paused, is_within, open_panels, rows_of, set_up,
-  tab_to, tern_head, text_of, use_tool, wait_for_pause,
+  ShownRow, bird_of, calm_world_at, caption_of, clock_of, fat_of, is_paused, is_within, open_panels,
+  play_for, rows_of, set_up, story_of, tab_to, tern_head, text_of, use_tool, wait_for_pause,
 }
 import ./page/lessons { Lesson }
 import ./world/tricks { Magnet, Tricks }
@@ -32,6 +32,24 @@ test "a new experiment removes the tricks, hurries to morning, and pauses on the
   tab.click("Play")
   wait(3s)
   expect clock_of(tab) == "Day 8, daylight" and caption_of(tab) == ""
+}
+
+test "the hurry to morning can be paused, and still ends in a pause of its own" {
+  set_time_limit(3m)
+  tab = set_up()
+  tab.click("New experiment")
+  wait(1s)
+  tab.press("p")
+  wait(10s)
+  expect is_paused(tab) and clock_of(tab) == "Day 8, dusk"
+  expect caption_of(tab) == "Hurrying on to morning…"
+
+  tab.press("p")
+  expect not is_paused(tab)
+  wait(3s)
+  expect is_paused(tab) and clock_of(tab) == "Day 9, daylight"
+  expect caption_of(tab)
+    == "A new flock is at Cloudberry Moor. Set your tricks, paint any weather, and press Play."
 }
 
 test "One dusk only removes the tricks as the first night falls, and on no other night" {
@@ -163,6 +181,33 @@ test "with no trick, the birds' figures equal the twins', in weather that comes 
     expect row.birds == row.twins and row.tricks == ["none", "none"]
     expect row.bend == if row.birds[0] == "0" { "–" } else { "0°" }
   }
+}
+
+test "README.md's first experiment runs as shown" {
+  set_time_limit(3m)
+  tab = set_up()
+  expect bird_of(tab) == "Bird 609 fledged on day 8"
+  tab.press("m")
+  play_for(tab, 32400ms)
+  expect clock_of(tab) == "Day 9, night"
+  expect rows_of(tab) == [
+    ShownRow {
+      birds: ["80", "−27°", "98%"],
+      twins: ["80", "+3°", "98%"],
+      bend: "−30°",
+      tricks: ["magnet +120° at Tern Head", "none"],
+    },
+    ShownRow {
+      birds: ["70", "−7°", "97%"],
+      twins: ["71", "+1°", "98%"],
+      bend: "−9°",
+      tricks: ["none", "none"],
+    },
+  ]
+
+  expect bird_of(tab) == "Bird 609 fledged on day 8"
+  expect text_of(tab, ".gauge.cue-field .large") == "correction −31°"
+  expect story_of(tab) == "The cues are true, but a false correction to the field pulls it east."
 }
 
 test "a dusk on the magnet costs miles and days, kept sunsets cost all, and the twins feel neither" {

@@ -70,6 +70,22 @@ fn follow(tab: BrowserTab, number: Int, at: Vec2) {
   expect bird_of(tab) == "Bird {number} fledged on day 8"
 }
 
+test "stars that are turned a little pull a bird, and turned further they mislead it" {
+  set_time_limit(3m)
+  tab = set_up()
+  play_for(tab, 12400ms)
+  expect bird_of(tab) == "Bird 609 fledged on day 8"
+  expect story_of(tab) == "Flying south by the stars and the field."
+  for (stars, story) in [
+    ("20", "A trick on the stars pulls it west."),
+    ("-20", "A trick on the stars pulls it east."),
+    ("40", "Misled by a trick on the stars, it puts south 17° too far west."),
+  ] {
+    tab.type("Rotate the stars", stars)
+    expect story_of(tab) == story
+  }
+}
+
 test "stars that pull west are blamed once they beat a correction that pulls east" {
   set_time_limit(3m)
   tab = set_up()

@@ -2,7 +2,8 @@
 import shading { vec2 }
 import test_tabs { BrowserTab, css, role, wait }
 import ./helpers {
-  drag, followed_in, is_paused, open_panels, pace_of, story_of, use_tool, world_after,
+  bird_of, drag, followed_in, is_paused, open_panels, pace_of, play_for, rows_of, set_up, story_of,
+  tab_to, use_tool, world_after,
 }
 import ./world/migration { Migration }
 
@@ -24,6 +25,41 @@ test "the keys pause the world, pick a flock, and put the magnet under it" {
 
   tab.press("f")
   expect pace_of(tab) == "Fast forward"
+}
+
+test "n takes the flocks from the newest to the oldest, and then comes round" {
+  set_time_limit(3m)
+  tab = set_up()
+  for (bird, day) in [(560, 7), (480, 6), (400, 5), (320, 4), (240, 3), (159, 2), (640, 8)] {
+    tab.press("n")
+    expect bird_of(tab) == "Bird {bird} fledged on day {day}"
+  }
+}
+
+test "f and p each switch between their own pace and Play, and ? opens the help" {
+  set_time_limit(3m)
+  tab = set_up()
+  for (key, pace) in [
+    ("f", "Fast forward"), ("f", "Play"), ("f", "Fast forward"), ("p", "Pause"), ("p", "Play"),
+  ] {
+    tab.press(key)
+    expect pace_of(tab) == pace
+  }
+
+  expect tab.count(role(:dialog)) == 0
+  tab.press("?")
+  expect tab.is_visible(role(:dialog, "How it works"))
+}
+
+test "the cross stops at the map's edge, and a magnet there bends nothing" {
+  set_time_limit(3m)
+  tab = set_up()
+  tab_to(tab, css("#map"))
+  for _ in 0..10 { tab.press("up") }
+  tab.press("enter")
+  play_for(tab, 12400ms)
+  [first] = rows_of(tab) else panic("one midnight has passed")
+  expect first.tricks[0] == "magnet +120° (170 miles from Tern Head)" and first.bend == "0°"
 }
 
 test "someone with only a keyboard can paint an aurora over the followed bird" {

@@ -1,6 +1,6 @@
 // The lessons under "Show me", as the viewer starts, changes and ends them.
 import test_tabs { BrowserTab, becomes_true, css, role, wait }
-import ./helpers { clock_of, open_panels, story_of }
+import ./helpers { bird_of, caption_of, clock_of, open_panels, set_up, sliders_of, story_of }
 import ./page/lessons { Lesson }
 
 with test_tabs
@@ -21,6 +21,41 @@ test "a lesson plays its trick, tells its story, and leaves the world as it foun
 
   wait(70s)
   expect not tab.is_visible("End the lesson") and tab.is_checked("Weather")
+}
+
+test "a lesson hurries to its morning, and then gives each caption its time" {
+  set_time_limit(3m)
+  tab = set_up()
+  tab.click("A flock divided")
+  var last = "Clearing the sky, and hurrying on to morning…", now = 0s
+  expect caption_of(tab) == last
+  for (time, caption) in [
+    (3500ms, "A magnet lies under the flock, and haze will hide the sunset."),
+    (8500ms, "With no referee, each bird believes the compass that it trusts more."),
+    (
+      14500ms,
+      "Some corrected the field by the stars, and others the stars by the field. The flock splits in two.",
+    ),
+    (31500ms, ""),
+  ] {
+    wait(time - 1s - now)
+    expect caption_of(tab) == last
+    wait(2s)
+    expect caption_of(tab) == caption
+    (last, now) = (caption, time + 1s)
+  }
+}
+
+test "a lesson turns its own magnet, and gives the viewer's turn back" {
+  set_time_limit(3m)
+  tab = set_up()
+  tab.type("Turn the magnet", "33")
+  tab.click("A magnet at dusk")
+  wait(6s)
+  expect bird_of(tab) == "Bird 672 fledged on day 9" and sliders_of(tab) == "0° 0° +120°"
+  tab.click("End the lesson")
+  expect sliders_of(tab) == "0° 0° +33°"
+  expect tab.is_disabled("Remove tricks") and not tab.is_checked("Weather")
 }
 
 test "on a lesson's second night, the caption and the panel both blame yesterday's correction" {
