@@ -11,7 +11,7 @@ pub view LessonPanel() {
     for lesson in Lesson.all {
       <button
         class="small"
-        aria-pressed={state.showing?.lesson == lesson}
+        aria-pressed={state.lesson == lesson}
         on.click={state.begin_lesson(lesson)}
       >
         {lesson.title}
@@ -21,7 +21,7 @@ pub view LessonPanel() {
 }
 
 live caption: Text? = if state.showing is some(showing) {
-  showing.stage(state.world.tick)?.caption else "Clearing the sky, and hurrying on to morning…"
+  showing.stage()?.caption else "Clearing the sky, and hurrying on to morning…"
 } else if state.is_hurrying {
   "Hurrying on to morning…"
 } else if state.is_setting_up {
@@ -34,7 +34,7 @@ pub view Caption() {
   <div class="captions">
     <div class="caption" class.showing={@caption is not none}>
       <p role="status">{@caption else ""}</p>
-      if state.showing is not none {
+      if state.lesson is not none {
         <button class="icon ghost small" aria-label="End the lesson" on.click={state.end_lesson()}>
           <Icon name={icons.x}/>
         </button>

@@ -2,8 +2,7 @@
 import shading { Vec2 }
 import ../world/clock { dawn_begins, dusk_begins, night_begins, ticks_per_day }
 import ../world/continent
-import ../world/migration { Migration }
-import ../world/traveler { Traveler }
+import ../world/migration { Migration, age_when_seen }
 import ../world/tricks { Magnet, Tricks }
 
 pub table Lesson | title: Str {
@@ -16,11 +15,9 @@ pub table Lesson | title: Str {
 // From `tick`, counted from the lesson's first morning, these tricks apply and this caption shows.
 pub data Stage { tick: Int, tricks: Tricks = Tricks {}, caption: Text }
 
-// A lesson that's under way, or is waiting for its morning. It's about the flock that fledges then.
-pub data Showing { lesson: Lesson, morning: Int, nest: Vec2 }
-
-// The first stage comes once the flock is there to be seen.
-pub const first_tick = 1
+// A lesson at one tick. `nest` and `age` are its flock's, and the age is negative before its
+// morning.
+pub data Showing { lesson: Lesson, nest: Vec2, age: Int }
 
 const second_dusk = ticks_per_day + dusk_begins
 const second_night = ticks_per_day + night_begins
@@ -28,50 +25,32 @@ const third_dusk = second_dusk + ticks_per_day
 const third_night = second_night + ticks_per_day
 const third_dawn = 2 * ticks_per_day + dawn_begins
 
-pub fn Showing.new(lesson: Lesson, now: Int) -> Showing {
-  day = clock.day_of(now) + 1
-  Showing { lesson, morning: day * ticks_per_day, nest: migration.nest_on(day) }
-}
-
 // The stage that the lesson has reached, or none before its first.
-pub fn Showing.stage(self, now: Int) -> Stage? {
-  @stages().last_where(stage => @morning + stage.tick <= now)
-}
-
-// The bird to follow, which has to be one that the captions are about.
-pub fn Showing.subject(self, world: Migration) -> Traveler? {
-  claim if result is some(one) {
-    one.flock == clock.day_of(@morning)
-  } else {
-    every one in world.travelers { one.flock != clock.day_of(@morning) }
-  }
-
-  world.nearest_to_nest(clock.day_of(@morning))
-}
+pub fn Showing.stage(self) -> Stage? { @stages().last_where(stage => stage.tick <= @age) }
 
 // Does to the world whatever is due at this tick. Between stages the viewer is free to interfere.
 pub fn Showing.direct(self, edit world: Migration, edit tricks: Tricks) {
-  stage = @stages().first_where(stage => @morning + stage.tick == world.tick) else return
+  stage = @stages().first_where(stage => stage.tick == @age) else return
   tricks = stage.tricks
-  if @lesson == :split and stage.tick == first_tick { world.weather.paint(:haze, @nest) }
+  if @lesson == :split and stage.tick == age_when_seen { world.weather.paint(:haze, @nest) }
 }
 
 // Removes the tricks that are as the lesson left them. Any that the viewer has changed are theirs.
-pub fn Showing.take_back(self, edit tricks: Tricks, now: Int) {
-  played = @stage(now)?.tricks else return
+pub fn Showing.take_back(self, edit tricks: Tricks) {
+  played = @stage()?.tricks else return
   if tricks.sunset == played.sunset { tricks.sunset = 0 }
   if tricks.stars == played.stars { tricks.stars = 0 }
   if tricks.magnet == played.magnet { tricks.magnet = none }
 }
 
-pub fn Showing.is_over(self, now: Int) -> Bool {
+pub fn Showing.is_over(self) -> Bool {
   length = match @lesson {
     :magnet | :sunset => third_dawn
     :stars => third_dawn + 20
     :split => ticks_per_day
   }
 
-  now >= @morning + length
+  @age >= length
 }
 
 fn Showing.stages(self) -> List<Stage> {
@@ -88,7 +67,7 @@ fn Showing.stages(self) -> List<Stage> {
 fn magnet_at_dusk(tricks: Tricks) -> List<Stage> {
   [
     Stage {
-      tick: first_tick,
+      tick: age_when_seen,
       tricks,
       caption: "A magnet lies under a feeding flock, and turns the field.",
     },
@@ -123,7 +102,7 @@ fn magnet_at_dusk(tricks: Tricks) -> List<Stage> {
 
 fn false_sunset(tricks: Tricks) -> List<Stage> {
   [
-    Stage { tick: first_tick, tricks, caption: "Today the sun will set in the wrong place." },
+    Stage { tick: age_when_seen, tricks, caption: "Today the sun will set in the wrong place." },
     Stage {
       tick: dusk_begins,
       tricks,
@@ -156,7 +135,7 @@ fn false_sunset(tricks: Tricks) -> List<Stage> {
 fn turned_sky(tricks: Tricks) -> List<Stage> {
   [
     Stage {
-      tick: first_tick,
+      tick: age_when_seen,
       caption: "This trick is played in the air, so first the birds get an honest dusk.",
     },
     Stage {
@@ -190,7 +169,7 @@ fn turned_sky(tricks: Tricks) -> List<Stage> {
 fn flock_divided(tricks: Tricks) -> List<Stage> {
   [
     Stage {
-      tick: first_tick,
+      tick: age_when_seen,
       tricks,
       caption: "A magnet lies under the flock, and haze will hide the sunset.",
     },

@@ -1,22 +1,26 @@
 // These check that what each caption says will happen does, whichever nest the lesson falls on.
 import ../rules/mind { Mind }
+import ./watch { Watch }
 
-type Run { world: Migration, showing: Showing, tricks: Tricks = Tricks {} }
+type Run { world: Migration, watch: Watch, tricks: Tricks = Tricks {} }
 
 fn start(lesson: Lesson, day: Int) -> Run {
-  Run { world: Migration(), showing: Showing(lesson, day * ticks_per_day) }
+  Run { world: Migration(), watch: Watch(lesson, day * ticks_per_day) }
+}
+
+fn Run.showing(self) -> Showing {
+  @watch.showing(@world.tick) else panic("it's a lesson's watch")
 }
 
 // The headings of the lesson's flock, in degrees, this many ticks after its first morning.
 fn Run.headings_at(edit self, tick: Int) -> List<Int> {
-  while @world.tick < @showing.morning + tick {
+  while @watch.age(@world.tick) < tick {
     @world.step(@tricks)
-    @showing.direct(edit @world, edit @tricks)
+    @showing().direct(edit @world, edit @tricks)
   }
 
-  flock = clock.day_of(@showing.morning)
   @world.travelers
-    .filter(one => one.flock == flock and one.is_flying())
+    .filter(one => one.flock == @watch.flock and one.is_flying())
     .map(one => one.bird.heading / 10)
 }
 
@@ -26,13 +30,11 @@ fn Run.course_at(edit self, tick: Int) -> Int {
 }
 
 fn Run.caption(self) -> Text {
-  if @showing.is_over(@world.tick) { "" } else { @showing.stage(@world.tick)?.caption else "" }
+  if @showing().is_over() { "" } else { @showing().stage()?.caption else "" }
 }
 
 fn Run.minds(self) -> List<Mind> {
-  @world.travelers
-    .filter(one => one.flock == clock.day_of(@showing.morning))
-    .map(one => one.bird.mind)
+  @world.travelers.filter(one => one.flock == @watch.flock).map(one => one.bird.mind)
 }
 
 test "a trick at dusk bends the fan for two nights, and the lesson lasts until it's nearly true" {

@@ -2,13 +2,14 @@
 import shading { Vec2, vec2 }
 import widgets/toasts
 import ../world/clock
-import ../world/migration { Migration }
+import ../world/migration { Migration, age_when_seen }
 import ../world/notebook { Notebook }
 import ../world/record { Record }
 import ../world/report { Report }
 import ../world/tricks { Magnet, Tricks, farthest_slide }
 import ../world/weather { Kind }
-import ./lessons { Lesson, Showing }
+import ./lessons { Lesson }
+import ./watch { Watch }
 
 // The page opens late in the seventh night, when there are flocks all the way south, and one of
 // them has spent the dusk on top of the magnet.
@@ -98,14 +99,7 @@ pub fn time() -> F32 { F32(F64(@world.tick) + @progress) }
 
 pub fn set_pace(chosen: Pace) { @pace = chosen }
 
-const hurry = 6.0
-
-// A lesson hurries to its morning, and then goes slowly enough for its captions to be read.
-fn speed() -> F64 {
-  if @is_hurrying { return @pace.speed * hurry }
-  lesson = @showing else return @pace.speed
-  @pace.speed * (if @world.tick < lesson.morning { hurry } else { 0.7 })
-}
+fn speed() -> F64 { @pace.speed * (@watch?.speed(@world.tick) else 1.0) }
 
 task run {
   var last_frame = await Window.next_frame()
@@ -119,8 +113,7 @@ task run {
       @progress -= 1.0
       @notebook.step(edit @world, @tricks)
       keep_following()
-      keep_teaching()
-      keep_experimenting()
+      keep_watch()
     }
   }
 }
@@ -152,53 +145,69 @@ pub fn set_changeable_weather(is_on: Bool) {
   @world.weather.set_changeable(is_on)
 }
 
-// ## Experiments
+// ## Experiments and lessons
 
 pub var notebook = Notebook()
 pub var is_one_dusk_only = true
 
-// A lesson's experiment has neither the pause nor the switch.
-var is_viewers_experiment = false
+// A lesson's experiment goes on once the lesson is over, but is no longer watched.
+var watch: Watch? = none
 
+pub live lesson = @watch?.lesson
+pub live showing = @watch?.showing(@world.tick)
 pub live is_experimenting = @notebook.latest?.is_running() else false
+pub live is_hurrying = @watch?.is_hurrying(@world.tick) else false
 
-// How many ticks ago the flock of the viewer's own experiment hatched. It's negative until then.
-live flock_age: Int? = if @is_viewers_experiment {
-  @notebook.latest.map(experiment => @world.tick - experiment.morning())
-} else {
-  none
-}
-
-// The world pauses once the flock is there to be seen.
-const age_at_pause = 1
-pub live is_hurrying = @flock_age is some(age) and age < age_at_pause
-pub live is_setting_up = @flock_age == age_at_pause and @pace == :paused
+pub live is_setting_up =
+  @lesson is none and @watch?.age(@world.tick) == age_when_seen and @pace == :paused
 
 pub fn begin_experiment() {
   end_lesson()
+  watch_next_flock(none)
+}
+
+pub fn begin_lesson(chosen: Lesson) {
+  @world.weather.set_changeable(false)
+  watch_next_flock(chosen)
+}
+
+fn watch_next_flock(chosen: Lesson?) {
   remove_tricks()
-  watch_next_flock(is_viewers: true)
+  @watch = Watch(chosen, @world.tick)
+  @notebook.begin_experiment(@world.tick)
+  @open_day = @notebook.latest?.record.day
   @pace = :normal
 }
 
-fn watch_next_flock(is_viewers: Bool) {
-  @notebook.begin_experiment(@world.tick)
-  @is_viewers_experiment = is_viewers
-  @open_day = @notebook.latest?.record.day
+// A lesson goes on without its experiment.
+pub fn end_experiment() {
+  @notebook.end_experiment()
+  if @lesson is none { @watch = none }
 }
 
-pub fn end_experiment() { @notebook.end_experiment() }
+pub fn end_lesson() {
+  ended = @showing else return
+  ended.take_back(edit @tricks)
+  @watch = none
+  if @wants_weather { @world.weather.set_changeable(true) }
+}
 
 pub fn set_one_dusk_only(is_on: Bool) { @is_one_dusk_only = is_on }
 
-fn keep_experimenting() {
-  if @flock_age == age_at_pause {
-    @followed_id = @world.nearest_to_nest(clock.day_of(@world.tick))?.id
+fn keep_watch() {
+  watched = @watch else return
+  age = watched.age(@world.tick)
+  if age == age_when_seen { @followed_id = watched.subject(@world)?.id }
+
+  if @showing is some(shown) {
+    shown.direct(edit @world, edit @tricks)
+    if shown.is_over() { end_lesson() }
+  } else if age == age_when_seen {
     @pace = :paused
     @progress = 0.0  // The rest of this frame's ticks are left undone.
+  } else if age == clock.night_begins and @is_one_dusk_only {
+    remove_tricks()
   }
-
-  if @flock_age == clock.night_begins and @is_one_dusk_only { remove_tricks() }
 }
 
 // ## The record that's open
@@ -213,32 +222,3 @@ pub live shown_record: Record? = if @notebook.latest?.record.day == @open_day {
 }
 
 pub fn open_record(day: Int?) { @open_day = day }
-
-// ## Lessons
-
-pub var showing: Showing? = none
-
-pub fn begin_lesson(lesson: Lesson) {
-  @showing = Showing(lesson, @world.tick)
-  watch_next_flock(is_viewers: false)
-  @pace = :normal
-  @world.weather.set_changeable(false)
-  remove_tricks()
-}
-
-pub fn end_lesson() {
-  lesson = @showing else return
-  lesson.take_back(edit @tricks, @world.tick)
-  @showing = none
-  if @wants_weather { @world.weather.set_changeable(true) }
-}
-
-fn keep_teaching() {
-  lesson = @showing else return
-  lesson.direct(edit @world, edit @tricks)
-  if @world.tick == lesson.morning + lessons.first_tick {
-    @followed_id = lesson.subject(@world)?.id
-  }
-
-  if lesson.is_over(@world.tick) { end_lesson() }
-}

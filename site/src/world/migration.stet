@@ -10,6 +10,9 @@ import ./weather { Weather }
 
 pub const flock_size = 80
 
+// A flock hatches during the first tick of its day, so it's there to be seen once that's over.
+pub const age_when_seen = 1
+
 // Where and when one journey ended, and how far the bird had flown.
 pub data Ending { at: Vec2, fate: Fate, tick: Int, flock: Int, miles: Int }
 
