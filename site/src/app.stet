@@ -3,17 +3,36 @@ import widgets/toasts { ToastList }
 import widgets/tooltips { Tooltips }
 import ./page/bird_panel { BirdPanel }
 import ./page/clock_panel { ClockPanel }
+import ./page/director
 import ./page/experiment_panel { ExperimentPanel }
+import ./page/following
 import ./page/help { Help }
 import ./page/legend { Legend }
 import ./page/lesson_panel { Caption, LessonPanel }
 import ./page/map { Stage, Toolbar }
+import ./page/open_record
+import ./page/playback
 import ./page/record_panel { RecordPanel }
 import ./page/screen { Screen }
 import ./page/sky_dial { SkyDial }
 import ./page/state
 import ./page/tally_panel { TallyPanel }
 import ./page/tricks_panel { TricksPanel }
+
+// The world takes each tick that's due, and the page keeps up with it tick by tick.
+task run {
+  var last_frame = await Window.next_frame()
+  loop {
+    now = await Window.next_frame()
+    playback.advance(now - last_frame, director.speed)
+    last_frame = now
+    while playback.take_tick() {
+      state.step()
+      following.keep_following()
+      director.keep_watch()
+    }
+  }
+}
 
 view Page() {
   <main class="dark" on.keydown={help.press(event)}>
@@ -29,10 +48,10 @@ view Page() {
         <ExperimentPanel/>
         <LessonPanel/>
       </div>
-      if state.shown_record is some(record) { <RecordPanel key={record.day} record={record}/> }
+      if open_record.shown is some(record) { <RecordPanel key={record.day} record={record}/> }
       <div class="panel right">
         <ClockPanel/>
-        if state.report is some(report) { <BirdPanel report={report}/> }
+        if following.report is some(report) { <BirdPanel report={report}/> }
         <TallyPanel/>
         <Legend/>
         <Help/>

@@ -5,7 +5,7 @@ import ./draw/chart
 import ./draw/dome
 import ./draw/light { Light, heading }
 import ./helpers { calm_world_at, clock_of, dial_pixel, drag, followed_in, use_tool, world_after }
-import ./page/state
+import ./page/opening { opening_tricks }
 import ./rules/angle
 import ./world/continent
 import ./world/migration { Migration }
@@ -159,7 +159,7 @@ test "a dashed gold line crosses the map just where the winter grounds begin" {
 
 // Where the brightest star is mirrored off the southeast coast, when the stars aren't turned.
 fn mirrored_star() -> Vec2 {
-  (night, deep_sea) = (Light.at(160, state.opening_tricks), rgba(-500, 0, 0, 0))
+  (night, deep_sea) = (Light.at(160, opening_tricks), rgba(-500, 0, 0, 0))
   List
       .filled_by(150 * 150, k => vec2(F32(1280 + k % 150), F32(1345 + k / 150)))
       .max_by(at => chart.color_at(at, deep_sea, night, 2.6).b)
@@ -217,7 +217,7 @@ test "a red ember marks where a bird was lost, and a gray one where a bird gave 
   wait(250ms)
 
   var world = world_after(1)
-  for _ in 0..47 * 40 { world.step(Tricks { ..state.opening_tricks, sunset: -90 }) }
+  for _ in 0..47 * 40 { world.step(Tricks { ..opening_tricks, sunset: -90 }) }
   expect tab.texts(css(".tally dd"))[2..] == ["{world.tally.stayed}", "{world.tally.drowned}"]
 
   (lost, gave_up) = (loneliest(world, :drowned), loneliest(world, :stayed))
@@ -358,7 +358,7 @@ test "the dial shows the sun, the pole star and a needle for each cue that the b
   tab.click("Pause")
   world = world_after(1)
   followed = followed_in(tab, world)
-  report = Report.on(followed, world, state.opening_tricks)
+  report = Report.on(followed, world, opening_tricks)
   stars = heading(angle.to_radians(report.needle(:stars) else panic("the night is clear")))
   field = heading(angle.to_radians(report.needle(:field) else panic("there's no aurora")))
   expect is_violet(dial_color(tab, stars * 0.44)) and is_green(dial_color(tab, field * 0.38))

@@ -2,7 +2,7 @@
 import shading { Vec2, vec2 }
 import test_tabs { BoundingBox, BrowserTab, becomes_true, css, open_blank_tab, role, wait }
 import ./draw/dial
-import ./page/state
+import ./page/opening { opening_tricks, opening_world }
 import ./world/migration { Migration }
 import ./world/traveler { Traveler }
 import ./world/tricks { Tricks }
@@ -46,8 +46,8 @@ pub fn set_up_on_phone() -> BrowserTab {
 
 // The world some ticks after the page opens.
 pub fn world_after(ticks: Int) -> Migration {
-  var world = state.opening_world()
-  for _ in 0..ticks { world.step(state.opening_tricks) }
+  var world = opening_world()
+  for _ in 0..ticks { world.step(opening_tricks) }
   world
 }
 

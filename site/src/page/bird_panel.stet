@@ -4,7 +4,7 @@ import ../rules/body { Body, most_fat }
 import ../rules/mind
 import ../rules/senses { Cue }
 import ../world/report { Report }
-import ./state
+import ./following
 import ./story
 import ./words
 
@@ -44,7 +44,7 @@ view CompassGauge(report: Report, cue: Cue) {
 view FatGauge(body: Body) {
   <div class="gauge fat">
     <strong>"Fat"</strong>
-    <button class="small" disabled={not state.can_feed} on.click={state.feed_flock()}>
+    <button class="small" disabled={not following.can_feed} on.click={following.feed_flock()}>
       "Feed the flock"
     </button>
     <span>{body.fat.with_noun("unit", "units")}</span>

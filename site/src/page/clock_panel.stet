@@ -2,7 +2,8 @@
 import icons { Icon }
 import ../rules/senses { Phase }
 import ../world/clock
-import ./state { Pace }
+import ./playback { Pace }
+import ./state
 
 fn name_of(phase: Phase) -> Str {
   if phase == :day { "daylight" } else { phase.name }
@@ -33,9 +34,9 @@ pub view ClockPanel() {
           <button
             class="icon small"
             aria-label={pace.label}
-            aria-pressed={state.pace == pace}
+            aria-pressed={playback.pace == pace}
             data-tip={pace.label}
-            on.click={state.set_pace(pace)}
+            on.click={playback.set_pace(pace)}
           >
             <Icon name={icon_of(pace)}/>
           </button>

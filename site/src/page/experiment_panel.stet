@@ -1,7 +1,9 @@
 // The controls that start and end an experiment, and the notebook of their records.
 import icons { Icon }
 import widgets/menus
+import ./director
 import ./figures
+import ./open_record
 import ./state
 
 // The label has this for the pointer, and the switch inside it for the keyboard's focus.
@@ -9,8 +11,12 @@ const one_dusk_tip = "Removes your tricks at the new flock's first nightfall"
 
 pub view ExperimentPanel() {
   <section class="experiment" aria-label="Experiment">
-    <button class="small" on.click={state.begin_experiment()}>"New experiment"</button>
-    <button class="small" disabled={not state.is_experimenting} on.click={state.end_experiment()}>
+    <button class="small" on.click={director.begin_experiment()}>"New experiment"</button>
+    <button
+      class="small"
+      disabled={not director.is_experimenting}
+      on.click={director.end_experiment()}
+    >
       "End experiment"
     </button>
     <label data-tip={one_dusk_tip}>
@@ -18,8 +24,8 @@ pub view ExperimentPanel() {
         type="checkbox"
         role="switch"
         data-tip={one_dusk_tip}
-        checked={state.is_one_dusk_only}
-        on.change={state.set_one_dusk_only(checked)}
+        checked={director.is_one_dusk_only}
+        on.change={director.set_one_dusk_only(checked)}
       />
       "One dusk only"
     </label>
@@ -47,8 +53,8 @@ view RecordPicker() {
     }
     for record in @records key record.day {
       <menus.RadioItem
-        checked={record.day == state.shown_record?.day}
-        on.click={state.open_record(record.day)}
+        checked={record.day == open_record.shown?.day}
+        on.click={open_record.open(record.day)}
       >
         "{figures.name_of(record)}, {figures.status_of(record.status)}"
       </menus.RadioItem>

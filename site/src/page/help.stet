@@ -2,6 +2,9 @@
 import icons { Icon }
 import widgets/dialog { Dialog }
 import widgets/shortcuts { Command }
+import ./director
+import ./following
+import ./playback
 import ./state
 
 type Order = pause | hurry | magnet | next_flock | feed | remove_tricks | experiment | help
@@ -23,13 +26,13 @@ var listener = shortcuts.Listener()
 pub fn press(key: KeyEvent) {
   order = @listener.press(key, commands) else return
   match order {
-    :pause => state.set_pace(if state.pace == :paused { :normal } else { :paused })
-    :hurry => state.set_pace(if state.pace == :fast { :normal } else { :fast })
-    :next_flock => state.follow_next_flock()
-    :feed => state.feed_flock()
-    :magnet => if state.report is some(report) { state.move_magnet(report.traveler.at()) }
+    :pause => playback.set_pace(if playback.pace == :paused { :normal } else { :paused })
+    :hurry => playback.set_pace(if playback.pace == :fast { :normal } else { :fast })
+    :next_flock => following.follow_next_flock()
+    :feed => following.feed_flock()
+    :magnet => if following.report is some(report) { state.move_magnet(report.traveler.at()) }
     :remove_tricks => state.remove_tricks()
-    :experiment => state.begin_experiment()
+    :experiment => director.begin_experiment()
     :help => @is_open = true
   }
 }

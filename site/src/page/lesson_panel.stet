@@ -1,6 +1,7 @@
 // The buttons that start a lesson, and the captions of a lesson or a new experiment.
 import icons { Icon }
 import ../world/clock
+import ./director
 import ./lessons { Lesson }
 import ./state
 import ./words
@@ -11,8 +12,8 @@ pub view LessonPanel() {
     for lesson in Lesson.all {
       <button
         class="small"
-        aria-pressed={state.lesson == lesson}
-        on.click={state.begin_lesson(lesson)}
+        aria-pressed={director.lesson == lesson}
+        on.click={director.begin_lesson(lesson)}
       >
         {lesson.title}
       </button>
@@ -20,11 +21,11 @@ pub view LessonPanel() {
   </section>
 }
 
-live caption: Text? = if state.showing is some(showing) {
+live caption: Text? = if director.showing is some(showing) {
   showing.stage()?.caption else "Clearing the sky, and hurrying on to morning…"
-} else if state.is_hurrying {
+} else if director.is_hurrying {
   "Hurrying on to morning…"
-} else if state.is_setting_up {
+} else if director.is_setting_up {
   "A new flock is at {words.nest_on(clock.day_of(state.world.tick))}. Set your tricks, paint any weather, and press Play."
 } else {
   none
@@ -34,8 +35,12 @@ pub view Caption() {
   <div class="captions">
     <div class="caption" class.showing={@caption is not none}>
       <p role="status">{@caption else ""}</p>
-      if state.lesson is not none {
-        <button class="icon ghost small" aria-label="End the lesson" on.click={state.end_lesson()}>
+      if director.lesson is not none {
+        <button
+          class="icon ghost small"
+          aria-label="End the lesson"
+          on.click={director.end_lesson()}
+        >
           <Icon name={icons.x}/>
         </button>
       }

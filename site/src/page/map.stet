@@ -2,6 +2,7 @@
 import icons { Icon }
 import shading { Vec2, vec2 }
 import ../world/continent
+import ./following
 import ./labels { Label, Labels }
 import ./state
 
@@ -54,12 +55,12 @@ fn use_tool(at: Vec2) {
   match @tool {
     :magnet => {
       state.move_magnet(at)
-      state.follow_nearest(at)
+      following.follow_nearest(at)
     }
     :haze => state.paint(:haze, at)
     :cloud => state.paint(:cloud, at)
     :aurora => state.paint(:aurora, at)
-    :follow => state.follow_nearest(at)
+    :follow => following.follow_nearest(at)
   }
 }
 
@@ -73,7 +74,7 @@ pub view Stage() {
       role="application"
       aria-label="The map. The arrow keys move a cross, and Enter uses the chosen tool there."
       tabindex="0"
-      on.focus={if state.report is some(report) { @cross = on_map(report.traveler.at()) }}
+      on.focus={if following.report is some(report) { @cross = on_map(report.traveler.at()) }}
       on.keydown={press(event)}
       on.pointerdown={
         @is_pressed = event.button == 0

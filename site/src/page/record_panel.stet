@@ -5,8 +5,8 @@ import extra/data_table
 import widgets/toasts
 import ../world/record { Record, Row }
 import ./figures { Measure, Outcome }
+import ./open_record
 import ./plot { Plot }
-import ./state
 
 action copy_record(record: Record) {
   skip if running
@@ -29,11 +29,7 @@ pub view RecordPanel(record: Record) {
       <button class="small end" on.click={copy_record(record)}>
         <Icon name={icons.clipboard_copy}/>"Copy"
       </button>
-      <button
-        class="icon ghost small"
-        aria-label="Close the record"
-        on.click={state.open_record(none)}
-      >
+      <button class="icon ghost small" aria-label="Close the record" on.click={open_record.close()}>
         <Icon name={icons.x}/>
       </button>
     </div>

@@ -6,6 +6,8 @@ import page
 import shading { vec2 }
 import ../draw/layout { Layout, Square }
 import ../draw/painter { Painter, Subject }
+import ./following
+import ./playback
 import ./state
 
 var canvas: HTMLCanvasElement? = none
@@ -35,8 +37,8 @@ task animate {
       world: state.world,
       twins: state.notebook.latest?.twins,
       tricks: state.tricks,
-      followed: state.report,
-      time: state.time(),
+      followed: following.report,
+      time: playback.time(),
     }
 
     if measure() is some(layout) { painter.draw(target, layout, subject) }

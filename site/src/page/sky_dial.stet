@@ -5,6 +5,8 @@ import shading { Vec2, vec2 }
 import ../draw/dial
 import ../rules/angle
 import ./finger { Finger }
+import ./following
+import ./playback
 import ./screen
 import ./state
 
@@ -59,8 +61,8 @@ pub view SkyDial() {
     loop {
       _ = await Window.next_frame()
       graphics.resize_to_display(target)
-      if state.report is some(report) {
-        dial.draw(target, report, state.world.weather, state.tricks, state.time())
+      if following.report is some(report) {
+        dial.draw(target, report, state.world.weather, state.tricks, playback.time())
       }
     }
   }
