@@ -53,8 +53,13 @@ h1 { margin: 0; font-size: 1.75rem; font-weight: 500; letter-spacing: 0.01em; }
 .tools { grid-area: tools; justify-self: center; flex-wrap: wrap; justify-content: center; max-width: 100%; margin-bottom: 0.75rem; background: #0b1226b0; }
 .tools button[aria-pressed="true"] { background: #2b3a73; color: white; }
 
+/* These go round a slider or the dial, and have just its shape. */
+.touchable, .touchable > div { display: grid; grid-template: 100% / 100%; }
+.slider .touchable { grid-column: 1 / -1; }
+.dial .touchable, .dial .touchable > div { height: 100%; border-radius: 50%; }
+
 .dial { margin: 0; }
-.dial div { position: relative; width: min(100%, 17.5rem, 34vh); aspect-ratio: 1; margin: auto; }
+.dial > div { position: relative; width: min(100%, 17.5rem, 34vh); aspect-ratio: 1; margin: auto; }
 #dial { display: block; width: 100%; height: 100%; border-radius: 50%; box-shadow: 0 0 0 1px var(--line); touch-action: pan-y; cursor: grab; }
 #dial:active { cursor: grabbing; }
 .dial span { position: absolute; left: 50%; translate: -50%; font: 0.75rem/1 var(--font-heading); pointer-events: none; }
@@ -64,7 +69,7 @@ h1 { margin: 0; font-size: 1.75rem; font-weight: 500; letter-spacing: 0.01em; }
 
 .tricks { display: grid; gap: 0.55rem; }
 .slider { display: grid; grid-template-columns: 1fr auto; color: var(--ink); }
-.slider input { grid-column: 1 / -1; width: 100%; height: 1.5rem; min-height: 0; margin: 0; appearance: none; overflow: visible; touch-action: pan-y; }
+.slider input { width: 100%; height: 1.5rem; min-height: 0; margin: 0; appearance: none; overflow: visible; touch-action: pan-y; }
 
 /* A slider starts from its middle, so its track has a notch there and isn't filled from one end. */
 .slider input { background: linear-gradient(var(--ink) 0 0) center / 2px 10px no-repeat, linear-gradient(#9db4ff50 0 0) center / 100% 2px no-repeat; }

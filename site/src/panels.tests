@@ -77,6 +77,22 @@ test "the sun slides along the dial's horizon, and the stars turn with the point
   expect sliders_of(tab) == "−90° −135° +120°"
 }
 
+test "the mouse keeps hold of a slider or the dial when it's dragged off, until it's let go" {
+  set_time_limit(3m)
+  (tab, slider, dial) = (open_panels(), "Rotate the stars", css("#dial"))
+  width = tab.bounding_box(slider).width
+  tab.point_at(slider, width / 2.0, 12.0)
+  tab.pointer_down()
+  tab.point_at(slider, width + 80.0, 90.0)
+  tab.pointer_up()
+  expect sliders_of(tab) == "0° +180° +120°"
+
+  drag_sky(tab, [vec2(0, -0.6), vec2(2, 0)])
+  (x, y) = dial_pixel(tab, vec2(0, 0.6))
+  tab.point_at(dial, x, y)
+  expect sliders_of(tab) == "0° −90° +120°"
+}
+
 test "the legend names each color of trail" {
   expect open_panels().texts(css(".legend li")) == [
     "by the stars", "by the field", "by both", "by no compass", "misled", "the followed bird",

@@ -64,7 +64,7 @@ test "a finger can drag the dial's sun straight up, and its stars sideways" {
   expect sliders_of(tab) == "+30° +45° +120°"
 }
 
-test "the sun is a handle wherever it's been slid to, and just beside it, but no farther off" {
+test "the sun is a knob wherever it's been slid to, and just beside it, but no farther off" {
   set_time_limit(3m)
   tab = set_up_on_phone()
   tab.type("Slide the sunset", "-45")

@@ -3,7 +3,7 @@ import browser
 import icons { Icon }
 import ../rules/senses { Cue }
 import ../world/tricks { Tricks, farthest_slide }
-import ./finger { Finger }
+import ./finger { Finger, Touchable }
 import ./state
 import ./words
 
@@ -54,40 +54,26 @@ pub view TricksPanel() {
 
 view Slider(cue: Cue, label: Str, degrees: Int, most: Int, on.turn: Int) {
   var finger = Finger()
-  var held_back: Int? = none
 
   // A browser moves the thumb as soon as a finger lands, so that's undone until the finger is sure.
   fn slide(to: Int, handle: EventHandle) {
-    if not @finger.is_held_back() { return on.turn(to) }
-    @held_back = to
+    if not @finger.holds_back(to) { return on.turn(to) }
     input = browser.event_of(handle)?.target?.as<HTMLInputElement>() else panic("it's a slider")
     input.value = "{degrees}"
-  }
-
-  fn catch_up() {
-    if @held_back.take() is some(to) { on.turn(to) }
   }
 
   <div class="slider cue-{cue.name}">
     <span aria-hidden="true">{label}</span>
     <span class="number" aria-hidden="true">{words.signed(degrees)}</span>
-    <input
-      type="range"
-      aria-label={label}
-      min={-most}
-      max={most}
-      value={degrees}
-      on.input={slide(value, event.handle)}
-      on.pointerdown={
-        @finger.press(event)
-        @held_back = none
-      }
-      on.pointermove={if @finger.move(event) { catch_up() }}
-      on.pointerup={if @finger.has_tapped(event) or @finger.has_nudged(event) { catch_up() }}
-      on.pointercancel={@finger.cancel()}
-      on.touchstart={@finger.touch(event.handle)}
-      on.touchend={@finger.leave(event.handle)}
-      on.touchcancel={@finger.leave(event.handle)}
-    />
+    <Touchable finger={edit @finger} on.catch_up={on.turn(value)}>
+      <input
+        type="range"
+        aria-label={label}
+        min={-most}
+        max={most}
+        value={degrees}
+        on.input={slide(value, event.handle)}
+      />
+    </Touchable>
   </div>
 }
