@@ -33,35 +33,73 @@ pub fn tell(report: Report) -> Text {
   if traveler.bird.seeks_land(report.conditions.phase) { return "Looking for somewhere to land." }
   if traveler.is_flying() { return in_flight(report) }
 
-  name = stops.near(traveler.at())?.name
-  place = if name is some(stop) { "near {stop}" } else { "far from any named stop" }
+  (place, leave) = if stops.near(traveler.at()) is some(stop) {
+    ("near {stop.name}", "leave {stop.name}")
+  } else {
+    ("far from any named stop", "leave")
+  }
+
   match report.conditions.phase {
     :day if traveler.bird.would_eat() => "Feeding {place}."
     :dawn | :day => "Resting {place}."
     :dusk => at_dusk(report)
     :night if traveler.bird.body.fat < bird.fat_to_depart => "Too lean to fly. Waiting {place}."
-    :night => if name is some(stop) { "Waiting to leave {stop}." } else { "Waiting to leave." }
+    :night => "Waiting to {leave}."
   }
 }
 
 fn in_flight(report: Report) -> Text {
   south = report.south() else return "With no cue to go by, it follows calls or holds its course."
-  sensed = Cue.all.filter(cue => report.senses.has(cue))
-  if not is_noticeable(south) { return nearly_south(report, sensed) }
+  if is_noticeable(south) { far_off(report, south) } else { nearly_south(report) }
+}
 
-  // Of the needles that pull south the way that it's out, the one that's most wrong is to blame.
-  worst = sensed.max_by(cue => {
+// Of the needles that pull south the way that it's out, the one that's most wrong is to blame.
+fn far_off(report: Report, south: Angle) -> Text {
+  worst = worst_cue(report, cue => {
     needle = report.needle(cue) else panic("it's sensed")
     (pulls_out(needle, south), size_of(needle))
-  }) else panic("a bird with a south senses some cue")
+  })
 
-  if is_tricked(report, worst) {
-    "Misled by a trick on {name_of(worst)}, it puts south {off_south(south)}."
-  } else if are_true(report, sensed) {
-    "The cues are true, but a false correction puts its south {off_south(south)}."
-  } else {
-    "A false correction to {name_of(worst)} puts its south {off_south(south)}."
+  (name, off) = (name_of(worst), off_south(south))
+  match cause_of(report, worst) {
+    :trick => "Misled by a trick on {name}, it puts south {off}."
+    :correction_alone => "The cues are true, but a false correction puts its south {off}."
+    :correction => "A false correction to {name} puts its south {off}."
   }
+}
+
+// On a second night, a misreading can hide what's left of a bend. So this blames the needle with
+// the largest bias, and gives no figure.
+fn nearly_south(report: Report) -> Text {
+  worst = worst_cue(report, cue => size_of(bias(report, cue)))
+  pull = bias(report, worst)
+  if size_of(pull) < noticeable_bias {
+    return "Flying south by {sensed_cues(report).map(name_of).join(" and ")}."
+  }
+
+  (name, side) = (name_of(worst), side_of(pull))
+  match cause_of(report, worst) {
+    :trick => "A trick on {name} pulls it {side}."
+    :correction_alone => "The cues are true, but a false correction to {name} pulls it {side}."
+    :correction => "A false correction to {name} pulls it {side}."
+  }
+}
+
+fn sensed_cues(report: Report) -> List<Cue> { Cue.all.filter(cue => report.senses.has(cue)) }
+
+fn worst_cue<K: Ordered>(report: Report, badness: fn(Cue) -> K) -> Cue {
+  sensed_cues(report).max_by(cue => badness(cue)) else panic("a bird with a south senses some cue")
+}
+
+// A correction is alone if no cue that the bird senses is turned at all.
+type Cause = trick | correction_alone | correction
+
+// A needle's error is put down to its trick or its correction, whichever is larger.
+fn cause_of(report: Report, cue: Cue) -> Cause {
+  correction = report.traveler.bird.mind.compass(cue).correction
+  if size_of(report.turned.reading(cue)) > size_of(correction) { return :trick }
+  are_true = sensed_cues(report).all(sensed => report.turned.reading(sensed) == 0)
+  if are_true { :correction_alone } else { :correction }
 }
 
 // A needle is measured by way of the bird's south, since one that's just past north can pull it on
@@ -70,40 +108,14 @@ fn pulls_out(needle: Angle, south: Angle) -> Bool {
   (south + angle.turn(south, needle)) * south > 0
 }
 
-// On a second night, a misreading can hide what's left of a bend. So this goes by the needles'
-// biases, and gives no figure.
-fn nearly_south(report: Report, sensed: [Cue]) -> Text {
-  worst = sensed.max_by(cue => size_of(bias(report, cue)))
-    else panic("a bird with a south senses some cue")
-  pull = bias(report, worst)
-  if size_of(pull) < noticeable_bias {
-    "Flying south by {sensed.map(name_of).join(" and ")}."
-  } else if is_tricked(report, worst) {
-    "A trick on {name_of(worst)} pulls it {side_of(pull)}."
-  } else if are_true(report, sensed) {
-    "The cues are true, but a false correction to {name_of(worst)} pulls it {side_of(pull)}."
-  } else {
-    "A false correction to {name_of(worst)} pulls it {side_of(pull)}."
-  }
-}
-
 // How wrong a needle would be if the bird read its cue perfectly.
 fn bias(report: Report, cue: Cue) -> Angle {
   angle.wrap(report.turned.reading(cue) + report.traveler.bird.mind.compass(cue).correction)
 }
 
-// A needle's error is put down to its trick or its correction, whichever is larger.
-fn is_tricked(report: Report, cue: Cue) -> Bool {
-  size_of(report.turned.reading(cue)) > size_of(report.traveler.bird.mind.compass(cue).correction)
-}
-
-fn are_true(report: Report, cues: [Cue]) -> Bool {
-  cues.all(cue => report.turned.reading(cue) == 0)
-}
-
 fn at_dusk(report: Report) -> Text {
   mind = report.traveler.bird.mind
-  if Cue.all.count(cue => report.senses.has(cue)) < 2 {
+  if sensed_cues(report).size < 2 {
     return "It can't sense two cues to compare, so it keeps its corrections."
   }
 
