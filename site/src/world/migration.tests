@@ -2,15 +2,45 @@ import shading { vec2 }
 import ../rules/angle
 import ../rules/body
 import ../rules/senses { Cue, Senses }
+import ./clock { midnight }
 import ./continent
+import ./measures { correction_of, course_of }
 import ./report { Report }
 import ./trails { Steering }
 import ./tricks { Magnet }
 import ./weather { Kind }
 
+const first_nest = nest_on(0)
+
+// By this tick of the day, a trick that's played in flight has had time to bend the fan.
+const late_night = 150
+
 fn run_until(edit migration: Migration, day: Int, time: Int, tricks: Tricks = Tricks {}) {
   while migration.tick < day * clock.ticks_per_day + time { migration.step(tricks) }
 }
+
+// Runs the world on to a time of a night, and returns the first flock's course.
+fn course_on(edit migration: Migration, night: Int, time: Int, tricks: Tricks = Tricks {}) -> F64 {
+  run_until(edit migration, night, time, tricks: tricks)
+  course_of(migration, 0)
+}
+
+// Runs the world on to a midnight, and returns the first flock's mean correction to a cue.
+fn correction_on(edit migration: Migration, night: Int, cue: Cue) -> F64 {
+  run_until(edit migration, night, midnight)
+  correction_of(migration, 0, cue)
+}
+
+fn magnet_at_nest(turn: Int) -> Tricks { Tricks { magnet: Magnet { at: first_nest, turn } } }
+
+// A world at its first nightfall, whose flock has had these tricks since it hatched.
+fn misled_by(tricks: Tricks) -> Migration {
+  var migration = Migration()
+  run_until(edit migration, 0, clock.night_begins, tricks: tricks)
+  migration
+}
+
+// ## Left alone
 
 test "a flock feeds by day, and is some 170 miles south by dawn" {
   var migration = Migration()
@@ -42,57 +72,33 @@ test "the trails are as long as the flights, and old ones are dropped" {
   expect migration.trails.sheets.map(sheet => sheet.day) == [3, 4, 5, 6, 7, 8]
 }
 
-// How many degrees west of south the first flock is flying, on average, in the middle of a night.
-fn course_on(edit migration: Migration, night: Int, tricks: Tricks = Tricks {}) -> Int {
-  run_until(edit migration, night, 150, tricks: tricks)
-  flying = migration.travelers.filter(one => one.flock == 0 and one.is_flying())
-  flying.sum(one => Int(one.bird.heading)) / flying.size / 10
-}
-
-test "a magnet at dusk bends that night's flight after it's gone, and the third night recovers" {
-  var migration = Migration()
-  magnet = Magnet { at: stops.nesting_grounds[0].at, turn: 80 }
-  run_until(edit migration, 0, clock.night_begins, tricks: Tricks { magnet })
-  expect -25 < course_on(edit migration, 0) < -15
-  expect course_on(edit migration, 2).abs() < 5
-}
-
-const midnight = (clock.night_begins + clock.dawn_begins) / 2
-
-// A world at its first nightfall, whose flock has had these tricks since it hatched.
-fn misled_by(tricks: Tricks) -> Migration {
-  var migration = Migration()
-  run_until(edit migration, 0, clock.night_begins, tricks: tricks)
-  migration
-}
-
-fn mean_degrees(angles: [Int]) -> F64 { F64(angles.sum()) / F64(angles.size) / 10.0 }
-
-// The mean heading of those of the first flock that are flying at a midnight.
-fn heading_on(edit migration: Migration, night: Int) -> F64 {
-  run_until(edit migration, night, midnight)
-  flying = migration.travelers.filter(one => one.flock == 0 and one.is_flying())
-  mean_degrees(flying.map(one => Int(one.bird.heading)))
-}
-
-// The first flock's mean correction to a cue at a midnight.
-fn correction_on(edit migration: Migration, night: Int, cue: Cue) -> F64 {
-  run_until(edit migration, night, midnight)
-  flock = migration.travelers.filter(one => one.flock == 0)
-  mean_degrees(flock.map(one => Int(one.bird.mind.compass(cue).correction)))
-}
+// ## One tricked dusk
 
 // How far west the first flock flies on each of five nights, next to one that was never tricked.
 fn bends_after(tricks: Tricks) -> List<F64> {
   var tricked = misled_by(tricks), left_alone = Migration(), bends = List<F64>()
   for night in 0..5 {
-    bends.push(heading_on(edit tricked, night) - heading_on(edit left_alone, night))
+    bends.push(
+      course_on(edit tricked, night, midnight) - course_on(edit left_alone, night, midnight)
+    )
   }
 
   bends
 }
 
-fn magnet_at_nest(turn: Int) -> Tricks { Tricks { magnet: Magnet { at: nest_on(0), turn } } }
+test "a magnet that's gone before dusk teaches nothing" {
+  var tricked = Migration(), left_alone = Migration()
+  run_until(edit tricked, 0, clock.dusk_begins, tricks: magnet_at_nest(80))
+  run_until(edit tricked, 1, 0)
+  run_until(edit left_alone, 1, 0)
+  expect tricked == left_alone
+}
+
+test "a magnet of 80° bends the first night's flight by about 20°, and the third hardly at all" {
+  var migration = misled_by(magnet_at_nest(80))
+  expect -25.0 < course_on(edit migration, 0, late_night) <= -16.0
+  expect course_on(edit migration, 2, late_night).abs() < 5.0
+}
 
 test "one dusk on a magnet bends two nights' flights, and the fifth is true again" {
   (turn, side) = each((120, -1.0), (-120, 1.0))
@@ -115,15 +121,6 @@ test "one false sunset bends two nights' flights, and the fifth is true again" {
   expect bends[4].abs() < 4.0
 }
 
-test "a hazy dusk leaves both of a false sunset's corrections as they were" {
-  cue = each(Cue.stars, Cue.field)
-  var migration = misled_by(Tricks { sunset: 45 })
-  first = correction_on(edit migration, 0, cue)
-  run_until(edit migration, 1, 30)
-  for at in migration.travelers.map(one => one.at()) { migration.weather.paint(:haze, at) }
-  expect first > 20.0 and (correction_on(edit migration, 1, cue) - first).abs() <= 5.0
-}
-
 test "whatever one dusk taught, each honest one leaves 30% to 55% of it, until the flock flies true" (
   sunset: i8,
   stars: i8,
@@ -140,48 +137,48 @@ test "whatever one dusk taught, each honest one leaves 30% to 55% of it, until t
     }
   }
 
-  expect heading_on(edit migration, 4).abs() < 5.0
+  expect course_on(edit migration, 4, midnight).abs() < 5.0
 }
 
-test "a magnet that's gone before dusk teaches nothing" {
-  var tricked = Migration(), left_alone = Migration()
-  magnet = Magnet { at: stops.nesting_grounds[0].at, turn: 80 }
-  run_until(edit tricked, 0, clock.dusk_begins, tricks: Tricks { magnet })
-  run_until(edit tricked, 1, 0)
-  run_until(edit left_alone, 1, 0)
-  expect tricked == left_alone
-}
+// ## A hazy dusk after a tricked one
 
-test "a slid sunset bends the flight of a night in which it can't be seen" {
-  var migration = Migration()
-  run_until(edit migration, 0, clock.night_begins, tricks: Tricks { sunset: 50 })
-  expect 25 < course_on(edit migration, 0) < 35
-}
-
-test "a false sunset's lesson outlasts a hazy dusk, and is only undone by clear ones" {
-  var migration = Migration()
-  run_until(edit migration, 0, clock.night_begins, tricks: Tricks { sunset: 50 })
-  misled = course_on(edit migration, 0)
-
+fn hide_second_sunset(edit migration: Migration) {
   run_until(edit migration, 1, 30)
   for at in migration.travelers.map(one => one.at()) { migration.weather.paint(:haze, at) }
-  expect misled > 25 and (course_on(edit migration, 1) - misled).abs() <= 2
+}
+
+test "a hazy dusk leaves both of a false sunset's corrections as they were" {
+  cue = each(Cue.stars, Cue.field)
+  var migration = misled_by(Tricks { sunset: 45 })
+  first = correction_on(edit migration, 0, cue)
+  hide_second_sunset(edit migration)
+  expect first > 20.0 and (correction_on(edit migration, 1, cue) - first).abs() <= 5.0
+}
+
+test "a false sunset's bend outlasts a hazy dusk, and is only undone by clear ones" {
+  var migration = misled_by(Tricks { sunset: 50 })
+  misled = course_on(edit migration, 0, late_night)
+  expect 26.0 <= misled < 35.0
+
+  hide_second_sunset(edit migration)
+  expect (course_on(edit migration, 1, late_night) - misled).abs() <= 2.0
 
   migration.weather.set_changeable(false)
-  expect 8 < course_on(edit migration, 2) < 16
-  expect course_on(edit migration, 4).abs() < 5
+  expect 9.0 <= course_on(edit migration, 2, late_night) < 16.0
+  expect course_on(edit migration, 4, late_night).abs() < 5.0
 }
+
+// ## In flight
 
 test "turned stars bend a flight at once, are corrected at dusk, and are missed when put back" {
   var migration = Migration()
   turned = Tricks { stars: -60 }
   run_until(edit migration, 0, 110)
-  expect -35 < course_on(edit migration, 0, tricks: turned) < -25
+  expect -35.0 < course_on(edit migration, 0, late_night, tricks: turned) <= -26.0
 
   run_until(edit migration, 3, 110, tricks: turned)
-  flock = migration.travelers.filter(one => one.flock == 0)
-  expect flock.all(one => one.bird.mind.compass(:stars).correction > 450)
-  expect 18 < course_on(edit migration, 3) < 32
+  expect migration.members_of(0).all(one => one.bird.mind.compass(:stars).correction > 450)
+  expect 19.0 <= course_on(edit migration, 3, late_night) < 32.0
 }
 
 test "listening to one another keeps a flock closer than its leanings would" {
@@ -195,7 +192,7 @@ test "listening to one another keeps a flock closer than its leanings would" {
 test "birds call only in the air, and only by night" {
   var migration = Migration()
   run_until(edit migration, 0, clock.night_begins)
-  expect migration.chorus().heard_by(-1, nest_on(0)) is none
+  expect migration.chorus().heard_by(-1, first_nest) is none
 
   run_until(edit migration, 0, 100)
   expect migration.travelers.all(one => migration.chorus().heard_by(-1, one.at()) is not none)
@@ -204,9 +201,11 @@ test "birds call only in the air, and only by night" {
   expect migration.travelers.all(one => one.is_flying()) and migration.chorus() == Chorus([])
 }
 
+// ## Weather, and the trails' colors
+
 test "a flock under haze is safe from a false sunset" {
   var tricked = Migration()
-  tricked.weather.paint(:haze, stops.nesting_grounds[0].at + vec2(-20, 0))
+  tricked.weather.paint(:haze, first_nest + vec2(-20, 0))
   var left_alone = copy tricked
   run_until(edit tricked, 1, 0, tricks: Tricks { sunset: 60 })
   run_until(edit left_alone, 1, 0)
@@ -217,7 +216,7 @@ test "a flock under haze is safe from a false sunset" {
 fn overcast(kind: Kind) -> Migration {
   var migration = Migration()
   for k in 0..18 {
-    migration.weather.paint(kind, nest_on(0) + vec2(F32(k % 3) * 90 - 120, F32(k / 3) * 60))
+    migration.weather.paint(kind, first_nest + vec2(F32(k % 3) * 90 - 120, F32(k / 3) * 60))
   }
 
   migration
@@ -225,8 +224,8 @@ fn overcast(kind: Kind) -> Migration {
 
 test "a flock that has sensed nothing by nightfall faces every way, just as it hatched" {
   var migration = Migration()
-  for kind in Kind.all { migration.weather.paint(kind, nest_on(0)) }
-  hatched = List.filled_by(flock_size, id => Traveler(id, 0, nest_on(0)).bird.heading)
+  for kind in Kind.all { migration.weather.paint(kind, first_nest) }
+  hatched = List.filled_by(flock_size, id => Traveler(id, 0, first_nest).bird.heading)
   while migration.tick < clock.night_begins {
     migration.step(Tricks {})
     expect migration.travelers.all(one => one.bird.senses == Senses {})
@@ -240,14 +239,14 @@ test "a flock that has sensed nothing by nightfall faces every way, just as it h
 
 test "under a clear sky, a flock leaves as one fan that points south" {
   var migration = Migration()
-  expect heading_on(edit migration, 0).abs() <= 5.0
+  expect course_on(edit migration, 0, midnight).abs() <= 5.0
   expect migration.travelers.all(one => one.is_flying() and Int(one.bird.heading).abs() < 300)
 }
 
 table trick_on(cue: Cue) -> Tricks {
   :sunset => Tricks { sunset: 60 }
   :stars  => Tricks { stars: 60 }
-  :field  => Tricks { magnet: Magnet { at: nest_on(0), turn: 60 } }
+  :field  => magnet_at_nest(60)
 }
 
 test "each kind of weather keeps a flock from a trick on its own cue, and from no other" {
@@ -303,7 +302,7 @@ test "at any hour, a stroke has a compass's color just when the bird last flew b
 // The flock is well inside the weather, since a report is made before the edges next drift.
 test "a report gives the senses that the bird goes on to use" {
   var migration = overcast(each(Kind.haze, Kind.cloud, Kind.aurora))
-  tricks = Tricks { sunset: 20, stars: -15, magnet: Magnet { at: nest_on(0), turn: 10 } }
+  tricks = Tricks { sunset: 20, stars: -15, magnet: Magnet { at: first_nest, turn: 10 } }
   migration.step(tricks)
   while migration.tick < clock.dawn_begins + 2 {
     reported = migration.travelers.map(one => Report.on(one, migration, tricks).senses)
@@ -314,13 +313,14 @@ test "a report gives the senses that the bird goes on to use" {
 
 test "a magnet under haze splits a flock, by which compass each bird trusts more" {
   var migration = Migration()
-  nest = stops.nesting_grounds[0].at
-  migration.weather.paint(:haze, nest + vec2(-20, 0))
-  run_until(edit migration, 0, 80, tricks: Tricks { magnet: Magnet { at: nest, turn: 80 } })
+  migration.weather.paint(:haze, first_nest + vec2(-20, 0))
+  run_until(edit migration, 0, 80, tricks: magnet_at_nest(80))
   run_until(edit migration, 0, 160)
   expect migration.travelers.count(one => one.bird.heading > 150) > 20
   expect migration.travelers.count(one => one.bird.heading < -150) > 20
 }
+
+// ## Whole journeys
 
 test "in 40 days of ordinary weather, at least 98 in 100 journeys end in arrival" {
   set_time_limit(2m)
