@@ -152,7 +152,8 @@ h2 { margin: 0; font-size: 1.2rem; font-weight: 500; }
     .caption p { font-size: clamp(0.85rem, 1.3vw, 1.15rem); }
   }
 
-  /* In the southwest corner, where the land leaves a fifth of the map's width. */
+  /* In the southwest corner. It takes the stage's margin, which is 50cqw - 50cqmin, and 19.7% of the
+     map, which leaves 30.3cqmin. The Winter Woods begin just beyond, 302 miles into the 1,500. */
   @container (aspect-ratio > 4 / 5) {
     .caption { position: relative; place-self: end start; width: min(50cqw - 30.3cqmin, 18rem); }
     .caption.showing { margin: 0; padding: 0.4rem 0.45rem; }
@@ -160,7 +161,9 @@ h2 { margin: 0; font-size: 1.2rem; font-weight: 500; }
     .caption button { position: absolute; top: calc(100% - 0.3rem); left: 0.45rem; border: 1px solid var(--line); border-radius: 50%; background: #070c1e; }
   }
 
-  /* That corner is too low on a small map, so here it takes the stage's margin and 5% of the map. */
+  /* That corner is too low on a small map, so here it takes the margin and 5% of the map, short of
+     the western islet. The type's size is the margin less 5.9rem, so it's smallest until the margin
+     is 6.75rem, and largest from 7.05rem. That's fitted to the longest caption, not worked out. */
   @container (aspect-ratio >= 3 / 2) {
     .caption { width: min(50cqw - 45cqmin, 18rem); }
     .caption p { font-size: clamp(0.85rem, 50cqw - 50cqmin - 5.9rem, 1.15rem); }
@@ -250,7 +253,8 @@ main:has(.record) .bird { gap: 0.55rem; }
   .panels { padding-inline: max(1.4rem, 50vw - 15rem); border-top: 1px solid var(--line); }
   .captions { padding-inline: max(0rem, 50vw - 15.4rem); background: none; }
 
-  /* On a small phone the map gives up some of a caption's room, the same for every caption. */
+  /* On a small phone the map gives up some of a caption's room, the same for every caption. It leaves
+     17.5rem: about 4.5 for the tools, 5.3 for a caption of three lines and 7.7 for the column. */
   main:has(.caption.showing) { --most: clamp(45dvh, 100dvh - 17.5rem, 60dvh); }
 }
 @media (width < 440px), (width < 780px) and (orientation: landscape) {

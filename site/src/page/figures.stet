@@ -1,10 +1,13 @@
 // A record in words and figures, for its two tables and for a spreadsheet.
+import ../world/migration
 import ../world/record { Outcomes, Record, Row }
 import ../world/stops
 import ../world/tricks { Magnet, Tricks }
 import ./words
 
-pub fn name_of(record: Record) -> Text { "Day {record.day + 1} at {words.nest_on(record.day)}" }
+pub fn name_of(record: Record) -> Text {
+  "Day {record.day + 1} at {migration.nest_on(record.day).name}"
+}
 
 pub table status_of(status: record.Status) -> Str {
   :running  => "running"
@@ -107,13 +110,13 @@ fn describe(tricks: Tricks) -> Text {
   if tricks.sunset != 0 { parts.push("sunset {words.signed(tricks.sunset)}") }
   if tricks.stars != 0 { parts.push("stars {words.signed(tricks.stars)}") }
   if tricks.magnet is some(magnet) {
-    parts.push("magnet {words.signed(magnet.turn)} {place_of(magnet)}")
+    parts.push("magnet {words.signed(magnet.turn)} {whereabouts(magnet)}")
   }
 
   if parts.is_empty() { "none" } else { parts.join(", ") }
 }
 
-fn place_of(magnet: Magnet) -> Text {
+fn whereabouts(magnet: Magnet) -> Text {
   stop = stops.nearest(magnet.at)
   miles = (stop.at - magnet.at).length()
   if miles <= stops.radius { return "at {stop.name}" }

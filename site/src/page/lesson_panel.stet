@@ -1,10 +1,10 @@
 // The buttons that start a lesson, and the captions of a lesson or a new experiment.
 import icons { Icon }
 import ../world/clock
+import ../world/migration
 import ./director
 import ./lessons { Lesson }
 import ./state
-import ./words
 
 pub view LessonPanel() {
   <section class="lessons" aria-label="Lessons">
@@ -22,11 +22,12 @@ pub view LessonPanel() {
 }
 
 live caption: Text? = if director.showing is some(showing) {
-  showing.stage()?.caption else "Clearing the sky, and hurrying on to morning…"
+  showing.chapter()?.caption else "Clearing the sky, and hurrying on to morning…"
 } else if director.is_hurrying {
   "Hurrying on to morning…"
 } else if director.is_setting_up {
-  "A new flock is at {words.nest_on(clock.day_of(state.world.tick))}. Set your tricks, paint any weather, and press Play."
+  nest = migration.nest_on(clock.day_of(state.world.tick))
+  "A new flock is at {nest.name}. Set your tricks, paint any weather, and press Play."
 } else {
   none
 }

@@ -27,7 +27,7 @@ fn Run.course_at(edit self, age: Int) -> F64 {
 }
 
 fn Run.caption(self) -> Text {
-  if @showing().is_over() { "" } else { @showing().stage()?.caption else "" }
+  if @showing().is_over() { "" } else { @showing().chapter()?.caption else "" }
 }
 
 fn Run.minds(self) -> List<Mind> { @world.members_of(@watch.flock).map(one => one.bird.mind) }

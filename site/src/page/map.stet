@@ -30,7 +30,8 @@ var cross = Vec2.zero()
 // A drag or a bird can leave the map, but a tool stays on it.
 fn on_map(at: Vec2) -> Vec2 { at.map(miles => miles.clamp(0, continent.size)) }
 
-fn place_of(event: PointerEvent) -> Vec2 {
+// The place on the map that's under the pointer.
+fn miles_under(event: PointerEvent) -> Vec2 {
   (x, y) = (event.x / max(event.width, 1.0), event.y / max(event.height, 1.0))
   on_map(vec2(F32(x), F32(y)) * continent.size)
 }
@@ -78,12 +79,12 @@ pub view Stage() {
       on.keydown={press(event)}
       on.pointerdown={
         @is_pressed = event.button == 0
-        if @is_pressed { use_tool(place_of(event)) }
+        if @is_pressed { use_tool(miles_under(event)) }
       }
-      on.pointermove={if @is_pressed { use_tool(place_of(event)) }}
+      on.pointermove={if @is_pressed { use_tool(miles_under(event)) }}
       on.pointerup={
         @is_pressed = false
-        @cross = place_of(event)
+        @cross = miles_under(event)
       }
       on.pointercancel={@is_pressed = false}
     >

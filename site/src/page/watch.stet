@@ -43,5 +43,5 @@ pub fn Watch.subject(self, world: Migration) -> Traveler? {
 }
 
 pub fn Watch.showing(self, now: Int) -> Showing? {
-  Showing { lesson: try @lesson, nest: migration.nest_on(@flock), age: @age(now) }
+  Showing { lesson: try @lesson, nest: migration.nest_on(@flock).at, age: @age(now) }
 }

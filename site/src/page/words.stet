@@ -1,6 +1,4 @@
 // How the page puts the world's numbers into words.
-import ../world/migration
-import ../world/stops
 
 // A turn in whole degrees, such as "+30°". Clockwise is positive.
 pub fn signed(degrees: Int) -> Text {
@@ -9,5 +7,3 @@ pub fn signed(degrees: Int) -> Text {
 }
 
 expect [30, 0, -5].map(signed) == ["+30°", "0°", "−5°"]
-
-pub fn nest_on(day: Int) -> Text { stops.nearest(migration.nest_on(day)).name }

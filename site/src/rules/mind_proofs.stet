@@ -64,7 +64,7 @@ pub proof fn a_shared_error_is_kept(
 
   // A needle either stays where it is, or moves part of the way to another.
   only_pupils_are_corrected(before, senses, cue)
-  lessons_close_the_gap(before, senses, cue)
+  corrections_close_the_gap(before, senses, cue)
   if before.teacher_of(cue, senses) is some(teacher)
       and before.needle(teacher, senses) is some(goal)
       and before.needle(cue, senses) is some(was)
@@ -90,9 +90,9 @@ pub proof fn trust_follows_agreement(before: Mind, senses: Senses, cue: Cue) {
   claim if is_checked and not is_backed { now < was or now == least_trust }
 }
 
-// A lesson never turns a needle away from its teacher or past it, and always turns it closer
+// A correction never turns a needle away from its teacher or past it, and always turns it closer
 // unless they already match.
-pub proof fn lessons_close_the_gap(before: Mind, senses: Senses, pupil: Cue) {
+pub proof fn corrections_close_the_gap(before: Mind, senses: Senses, pupil: Cue) {
   claim if before.teacher_of(pupil, senses) is some(teacher)
       and before.needle(teacher, senses) is some(goal)
       and before.needle(pupil, senses) is some(was)

@@ -14,7 +14,9 @@ fn Plan.tricks(self, tick: Int) -> Tricks {
   match self {
     :no_trick => Tricks {}
     :one_dusk_on_the_magnet if tick >= hatching + 80 => Tricks {}
-    :one_dusk_on_the_magnet => Tricks { magnet: Magnet { at: migration.nest_on(day), turn: 120 } }
+    :one_dusk_on_the_magnet => Tricks {
+      magnet: Magnet { at: migration.nest_on(day).at, turn: 120 },
+    }
     :false_sunsets => Tricks { sunset: 90 }
     :restless => Tricks { stars: tick % 97 - 48 }
   }

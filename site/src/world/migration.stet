@@ -2,7 +2,7 @@
 import shading { Vec2 }
 import ./calls { Caller, Chorus }
 import ./clock
-import ./stops
+import ./stops { Stop }
 import ./trails { Stroke, Trails }
 import ./traveler { Fate, Scene, Traveler }
 import ./tricks { Tricks }
@@ -135,10 +135,10 @@ pub fn Migration.members_of(self, flock: Int) -> List<Traveler> {
 
 // The bird of a flock that's nearest to the middle of its nest.
 pub fn Migration.nearest_to_nest(self, flock: Int) -> Traveler? {
-  @members_of(flock).min_by(one => (one.at() - nest_on(flock)).length_squared())
+  @members_of(flock).min_by(one => (one.at() - nest_on(flock).at).length_squared())
 }
 
-pub fn nest_on(day: Int) -> Vec2 { stops.nesting_grounds[day % stops.nesting_grounds.size].at }
+pub fn nest_on(day: Int) -> read Stop { stops.nesting_grounds[day % stops.nesting_grounds.size] }
 
 fn Migration.begin_day(edit self) {
   claim @tick == old @tick and identical(@weather, old @weather)
@@ -152,7 +152,7 @@ fn Migration.begin_day(edit self) {
 
   today = clock.day_of(@tick)
   for _ in 0..flock_size {
-    @travelers.push(Traveler(@tally.fledged, today, nest_on(today)))
+    @travelers.push(Traveler(@tally.fledged, today, nest_on(today).at))
     @tally.fledged += 1
   }
 

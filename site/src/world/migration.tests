@@ -10,7 +10,7 @@ import ./trails { Steering }
 import ./tricks { Magnet }
 import ./weather { Kind }
 
-const first_nest = nest_on(0)
+const first_nest = nest_on(0).at
 
 // By this tick of the day, a trick that's played in flight has had time to bend the fan.
 const late_night = 150

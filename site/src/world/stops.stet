@@ -5,6 +5,9 @@ import ./continent
 // A flock roosts within this many miles of a stop.
 pub const radius: F32 = 16
 
+// Within this many miles, a stop feeds a bird and gives the place its name.
+const nearby: F32 = 32
+
 // From this far away, a bird can pick out a stop or a shore.
 const sight: F32 = 105
 
@@ -53,10 +56,9 @@ pub fn nearest(at: Vec2) -> Stop {
   all.min_by(stop => (stop.at - at).length_squared()) else panic("the continent has stops")
 }
 
-// The stop that's near enough to feed a bird here, and to give the place its name.
 pub fn near(at: Vec2) -> Stop? {
   stop = nearest(at)
-  if (stop.at - at).length() < 2 * radius { stop } else { none }
+  if (stop.at - at).length() < nearby { stop } else { none }
 }
 
 // Places just inland, about 20 miles apart all round the coast, in order from north to south.

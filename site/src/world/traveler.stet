@@ -17,6 +17,11 @@ import ./weather { Weather }
 // A bird that's still on its way after this many days spends the winter where it is.
 const season_days = 14
 
+// A flock streams away over the first second of the night, each bird at its own moment. One that's
+// fed just too late for that can leave until three seconds in, and then waits for the next night.
+const ticks_to_stream_away: F32 = 1 * clock.ticks_per_second
+const ticks_to_leave: F32 = 3 * clock.ticks_per_second
+
 pub type Fate = arrived | stayed | drowned
 
 // What all the birds share in one tick.
@@ -34,15 +39,28 @@ pub type Traveler {
   food: u8,
 }
 
-// One of the numbers from 0.0 to 1.0 that make each bird an individual.
-fn quirk(id: Int, which: Int) -> F32 { shading.random(id *% 8 +% which) }
+// What makes each bird an individual. Adding one, or changing their order, changes every bird.
+type Quirk =
+  | perch_bearing
+  | perch_distance
+  | sunset_trust
+  | stars_trust
+  | field_trust
+  | leaning
+  | lateness
+  | first_heading
+
+const quirk_count = Quirk.all.size
+
+// A quirk is a number from 0.0 to 1.0.
+fn quirk(id: Int, which: Quirk) -> F32 { shading.random(id *% quirk_count +% Int(which)) }
 
 // Each bird takes the same spot in every roost.
 fn perch(id: Int) -> Vec2 {
-  direction(quirk(id, 0) * tau) * (sqrt(quirk(id, 1)) * stops.radius)
+  direction(quirk(id, :perch_bearing) * tau) * (sqrt(quirk(id, :perch_distance)) * stops.radius)
 }
 
-fn inborn_trust(id: Int, which: Int) -> Trust {
+fn inborn_trust(id: Int, which: Quirk) -> Trust {
   (400 + quirk(id, which) * 450).to_int_clamped(400, 850)
 }
 
@@ -53,9 +71,13 @@ pub fn Traveler.new(id: Int, flock: Int, nest: Vec2) -> Traveler {
   paces = (nest + perch(id)) * mile
   place = Place { east: paces.x.to_int_clamped(), south: paces.y.to_int_clamped() }
   at = in_miles(place)
-  mind = Mind(inborn_trust(id, 2), inborn_trust(id, 3), inborn_trust(id, 4))
-  leaning = tenths((quirk(id, 5) - 0.5) * 44)
-  heading = tenths(quirk(id, 7) * 360)
+  mind = Mind(
+    inborn_trust(id, :sunset_trust),
+    inborn_trust(id, :stars_trust),
+    inborn_trust(id, :field_trust),
+  )
+  leaning = tenths((quirk(id, :leaning) - 0.5) * 44)
+  heading = tenths(quirk(id, :first_heading) * 360)
   Traveler {
     id,
     flock,
@@ -184,15 +206,14 @@ fn Traveler.surroundings(self, scene: Scene) -> Surroundings {
   claim if result.calls is not none { scene.chorus.has_neighbor(@id, @at()) }
 
   phase = clock.phase_of(scene.tick)
-
-  // A flock streams away over the first second of the night, and stragglers wait for the next.
-  since_nightfall = clock.time_of_day(scene.tick) - clock.night_begins
+  since_nightfall = F32(clock.time_of_day(scene.tick) - clock.night_begins)
+  own_moment = quirk(@id, :lateness) * ticks_to_stream_away
   Surroundings {
     sky: @sky(scene.tick, scene.tricks),
     conditions: scene.weather.conditions(@at(), phase),
     calls: scene.chorus.heard_by(@id, @at()),
     food: @food,
-    is_time_to_leave: quirk(@id, 6) * 10 <= F32(since_nightfall) < 30,
+    is_time_to_leave: own_moment <= since_nightfall < ticks_to_leave,
     landfall: if @bird.seeks_land(phase) { @landfall() } else { :here },
   }
 }

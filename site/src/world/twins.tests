@@ -16,8 +16,8 @@ fn world_at_morning() -> Migration {
 // What the viewer does to the weather before each tick.
 fn meddle(edit weather: Weather, tick: Int) {
   match tick - morning {
-    30 => weather.paint(:haze, migration.nest_on(day))
-    100 => weather.paint(:cloud, migration.nest_on(day) + vec2(0, 80))
+    30 => weather.paint(:haze, migration.nest_on(day).at)
+    100 => weather.paint(:cloud, migration.nest_on(day).at + vec2(0, 80))
     300 => weather.set_changeable(false)
     450 => weather.set_changeable(true)
     else => {}
@@ -41,7 +41,7 @@ test "whatever the tricks, the twins are the flock of a world that had none from
   set_time_limit(3m)
   tricks = each(
     Tricks { sunset: -90, stars: 180 },
-    Tricks { magnet: Magnet { at: migration.nest_on(day), turn: 120 } },
+    Tricks { magnet: Magnet { at: migration.nest_on(day).at, turn: 120 } },
   )
   var world = world_at_morning(), twins = Twins(world), left_alone = copy world
   while world.tick < morning + 3 * clock.ticks_per_day {
