@@ -7,6 +7,7 @@ import ./page/director
 import ./page/experiment_panel { ExperimentPanel }
 import ./page/following
 import ./page/help { Help }
+import ./page/keys { KeyList }
 import ./page/legend { Legend }
 import ./page/lesson_panel { Caption, LessonPanel }
 import ./page/map { Stage, Toolbar }
@@ -35,7 +36,7 @@ task run {
 }
 
 view Page() {
-  <main class="dark" on.keydown={help.press(event)}>
+  <main class="dark" on.keydown={keys.press(event)}>
     <Screen/>
     <div class="panels">
       <div class="panel left">
@@ -54,7 +55,7 @@ view Page() {
         if following.report is some(report) { <BirdPanel report={report}/> }
         <TallyPanel/>
         <Legend/>
-        <Help/>
+        <Help><KeyList/></Help>
       </div>
     </div>
     <Stage/>

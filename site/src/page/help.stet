@@ -1,44 +1,14 @@
-// How the birds work, and the keys that work the page.
+// The dialog that explains the birds, the experiments and the keys.
 import icons { Icon }
 import widgets/dialog { Dialog }
-import widgets/shortcuts { Command }
-import ./director
-import ./following
-import ./playback
-import ./state
-
-type Order = pause | hurry | magnet | next_flock | feed | remove_tricks | experiment | help
-
-const commands: List<Command<Order>> = [
-  Command { id: :pause, label: "Pause or play", keys: "p" },
-  Command { id: :hurry, label: "Fast forward or play", keys: "f" },
-  Command { id: :next_flock, label: "Follow a bird in another flock", keys: "n" },
-  Command { id: :feed, label: "Feed the flock", keys: "g" },
-  Command { id: :magnet, label: "Put the magnet under the followed bird", keys: "m" },
-  Command { id: :remove_tricks, label: "Remove the tricks", keys: "r" },
-  Command { id: :experiment, label: "New experiment", keys: "e" },
-  Command { id: :help, label: "Show this", keys: "?" },
-]
 
 var is_open = false
-var listener = shortcuts.Listener()
 
-pub fn press(key: KeyEvent) {
-  order = @listener.press(key, commands) else return
-  match order {
-    :pause => playback.set_pace(if playback.pace == :paused { :normal } else { :paused })
-    :hurry => playback.set_pace(if playback.pace == :fast { :normal } else { :fast })
-    :next_flock => following.follow_next_flock()
-    :feed => following.feed_flock()
-    :magnet => if following.report is some(report) { state.move_magnet(report.traveler.at()) }
-    :remove_tricks => state.remove_tricks()
-    :experiment => director.begin_experiment()
-    :help => @is_open = true
-  }
-}
+pub fn open() { @is_open = true }
 
-pub view Help() {
-  <button class="small help" on.click={@is_open = true}>
+// The children are the list of keys.
+pub view Help(children: view()) {
+  <button class="small help" on.click={open()}>
     <Icon name={icons.book_open}/>"How it works"
   </button>
   if @is_open {
@@ -54,7 +24,7 @@ pub view Help() {
       <p>
         "To use a tool by keyboard, Tab to the map. The arrow keys move a cross, in small steps with Shift, and Enter uses the tool there."
       </p>
-      <shortcuts.Sheet commands={commands}/>
+      children()
     </Dialog>
   }
 }
