@@ -183,9 +183,14 @@ test "with no trick, the birds' figures equal the twins', in weather that comes 
   }
 }
 
-test "README.md's first experiment runs as shown" {
+test "README.md's first experiment runs as shown, however late on day 7 the page is paused" {
   set_time_limit(3m)
-  tab = set_up()
+  tab = open_panels()
+  wait(each(0s, 3800ms))
+  tab.press("p")
+  expect clock_of(tab).starts_with("Day 7")
+  for control in ["Weather", "New experiment"] { tab.click(control) }
+  wait_for_pause(tab)
   expect bird_of(tab) == "Bird 609 fledged on day 8"
   tab.press("m")
   play_for(tab, 32400ms)

@@ -25,6 +25,7 @@ pub view BirdPanel(report: Report) {
   </section>
 }
 
+// These aren't rows of a data_table, since there are always three, with nothing to sort or filter.
 view CompassGauge(report: Report, cue: Cue) {
   compass = report.traveler.bird.mind.compass(cue)
   percent = compass.trust * 100 / mind.full_trust

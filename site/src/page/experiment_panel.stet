@@ -33,7 +33,8 @@ pub view ExperimentPanel() {
   </section>
 }
 
-// It's a menu, since a select would keep the page's keys to itself while it had the focus.
+// It's a menu, since a select would keep the page's keys to itself while it had the focus, and
+// eight names don't fit in a row of tabs.
 view RecordPicker() {
   live records = state.notebook.records().reversed()
 

@@ -85,7 +85,7 @@ pub fn Outcome.of(self, outcomes: Outcomes) -> Figure {
   }
 }
 
-// Lines of cells, with tabs between them.
+// Lines of cells, with tabs between them. data_table's clipboard_text would quote the figures.
 pub fn for_spreadsheet(record: Record) -> Text {
   var lines: List<List<Text>> = [Measure.all.map(measure => "{measure.heading}{measure.unit}")]
   for k, row in record.rows {

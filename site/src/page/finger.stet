@@ -5,7 +5,8 @@
 // - Any other is undecided until it has gone `slack` pixels. Then it drags if it has gone sideways,
 //   and sets nothing if it hasn't.
 // - One that's lifted while it's undecided drags if it has gone sideways, and may also have tapped.
-// The mouse and the keys are never held back.
+// The mouse and the keys are never held back. extra/gestures isn't used, since it tells a tap from
+// a drag, but not a drag from a scroll.
 import browser
 import shading { Vec2, vec2 }
 

@@ -32,6 +32,7 @@ live caption: Text? = if director.showing is some(showing) {
   none
 }
 
+// It isn't a toast, since it has to follow the world's clock, which can be paused.
 pub view Caption() {
   <div class="captions">
     <div class="caption" class.showing={@caption is not none}>

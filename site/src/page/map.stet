@@ -65,6 +65,7 @@ fn use_tool(at: Vec2) {
   }
 }
 
+// It isn't zoomable, since a drag works a tool, and the whole continent is meant to stay in view.
 pub view Stage() {
   var is_pressed = false
 

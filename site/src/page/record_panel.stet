@@ -18,6 +18,8 @@ action copy_record(record: Record) {
   }
 }
 
+// Its size is fixed, and not set by extra/panes, since the whole land is drawn again whenever the
+// map changes size.
 pub view RecordPanel(record: Record) {
   // The plot follows the newest night unless one is picked.
   var picked: Int? = none
@@ -58,7 +60,8 @@ const night_columns: List<data_table.Column> = Measure.all.map(
   )
 )
 
-// The newest is at the top, where it's in view however many there are.
+// The newest is at the top, where it's in view however many there are. On a phone, style.css makes
+// the cards, since data_table's own wouldn't have the birds' figures right over their twins'.
 view Nights(rows: List<Row>, edit picked: Int?) {
   live nights = List
     .filled_by(rows.size, k => Night {
